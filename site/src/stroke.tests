@@ -1,0 +1,42 @@
+fn line(x1: F64, y1: F64, x2: F64, y2: F64, angle: F64 = 0.0) -> Stroke {
+  Stroke { from: Vector { x: x1, y: y1 }, to: Vector { x: x2, y: y2 }, angle }
+}
+
+test "a stroke made broadside is thick, thirsty and slow to dry" {
+  down = line(0.0, 0.0, 0.0, 10.0)
+  expect (down.width(), down.cost(), down.drying_time()) == (24.0, 240, 3250)
+}
+
+test "a stroke made edgewise is a hairline" {
+  along = line(0.0, 0.0, 10.0, 0.0)
+  expect (along.width(), along.cost(), along.drying_time()) == (2.0, 20, 500)
+}
+
+test "twisting the nib changes the width of the same movement" {
+  expect line(0.0, 0.0, 10.0, 0.0, angle: 30.0).cost() == 130
+  expect line(0.0, 0.0, 10.0, 0.0, angle: 90.0).cost() == 240
+  expect line(0.0, 0.0, 10.0, 0.0, angle: 180.0).cost() == 20
+}
+
+test "at 45°, a stroke up to the right is thin and one down to the right is thick" {
+  expect line(0.0, 0.0, 5.0, -5.0, angle: 45.0).width().is_near(2.0, 0.001)
+  expect line(0.0, 0.0, 5.0, 5.0, angle: 45.0).width().is_near(24.0, 0.001)
+}
+
+test "strokes cross only where they cut across each other" {
+  bar = line(0.0, 0.0, 10.0, 0.0)
+  expect line(5.0, -5.0, 5.0, 5.0).crosses(bar)
+  expect not line(5.0, -5.0, 5.0, -1.0).crosses(bar)
+  expect not line(11.0, -5.0, 11.0, 5.0).crosses(bar)
+  expect not line(0.0, -1.0, 10.0, 1.0).crosses(bar)
+  expect not bar.crosses(bar)
+}
+
+test "a stroke through a joint crosses just one of its two sides" {
+  down = line(10.0, -5.0, 10.0, 5.0)
+  expect down.crosses(line(0.0, 0.0, 10.0, 0.0)) != down.crosses(line(10.0, 0.0, 20.0, 0.0))
+}
+
+expect turn_between(10.0, 40.0) == 30.0
+expect turn_between(10.0, 170.0) == -20.0
+expect turn_between(-350.0, 190.0) == 0.0
