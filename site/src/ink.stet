@@ -1,0 +1,110 @@
+// Where all the ink is. Only this file can move any, and it keeps two of the game's rules: no ink
+// is made or lost, and a crossing smears only while the earlier stroke is wet.
+import ./stroke { Stroke }
+
+pub const specks_per_drop = 2000
+pub const drops_per_nib = 10
+pub const nib_capacity = drops_per_nib * specks_per_drop
+
+// A well gives only whole drops, so a dip may leave the nib almost one drop short of full.
+pub const least_dip = nib_capacity - specks_per_drop
+
+// Wet ink wicks this much more out of a nib that crosses it.
+pub const largest_spill = specks_per_drop / 2
+
+// A stroke that's on the page. `spill` is the ink in its smear, and `load` is what the nib held as
+// the stroke began. Times are in milliseconds.
+pub data Mark { stroke: Stroke, ink: Size, spill: Size, is_smeared: Bool, load: Int, dries_at: Int }
+
+pub fn Mark.is_wet(self, now: Int) -> Bool { now < @dries_at }
+
+fn ink_in(mark: Mark) -> Int { mark.ink + mark.spill }
+
+pub type Outcome = clean | smeared | dry
+
+// `dipped_at` is how many marks there were at the last dip.
+pub type Ink {
+  pub readonly drops_taken: Int = 0,
+  pub readonly in_nib: Int = 0,
+  pub readonly on_page: Int = 0,
+  pub readonly marks: List<Mark> = [],
+  pub readonly dipped_at: Int = 0,
+}
+  claim @on_page + @in_nib == @drops_taken * specks_per_drop
+  claim @on_page == @marks.sum(ink_in)
+  claim 0 <= @in_nib <= nib_capacity
+  // All that was written since the last dip would fit back in the nib.
+  claim 0 <= @dipped_at <= @marks.size
+  claim @in_nib + @marks[@dipped_at..].sum(ink_in) <= nib_capacity
+
+pub fn Ink.new() -> Ink { Ink {} }
+
+// Takes as many whole drops as the nib has room for.
+pub fn Ink.dip(edit self) {
+  claim @in_nib > least_dip and @in_nib >= old @in_nib
+  claim identical(@marks, old @marks)
+
+  drops = (nib_capacity - @in_nib) / specks_per_drop
+  @drops_taken += drops
+  @in_nib += drops * specks_per_drop
+  @dipped_at = @marks.size
+}
+
+// When the last of the wet marks that this stroke crosses will be dry, if it crosses any.
+pub fn Ink.wet_until(self, stroke: Stroke, now: Int) -> Int? {
+  claim (result is not none)
+    == any mark in @marks { now < mark.dries_at and stroke.crosses(mark.stroke) }
+
+  var latest = now
+  for mark in @marks {
+    if latest < mark.dries_at and stroke.crosses(mark.stroke) { latest = mark.dries_at }
+  }
+
+  if latest > now { latest } else { none }
+}
+
+// Puts a stroke on the page, unless the nib has too little ink for it.
+pub fn Ink.write(edit self, stroke: Stroke, now: Int) -> Outcome {
+  spec crosses_wet_ink = any mark in old @marks {
+    now < mark.dries_at and stroke.crosses(mark.stroke)
+  }
+
+  claim (result == :dry) == (old @in_nib < stroke.cost())
+  claim (result == :smeared) == (result != :dry and crosses_wet_ink)
+  claim if result == :dry { identical(self, old self) }
+  claim if result != :dry {
+    @marks.size == old @marks.size + 1
+      and @marks[@marks.size - 1].is_smeared == (result == :smeared)
+      and @marks[@marks.size - 1].dries_at == now + stroke.drying_time()
+  }
+
+  // A careful scribe pays for the stroke and nothing more, and nobody's earlier work is changed.
+  claim if result == :clean { @in_nib == old @in_nib - stroke.cost() }
+  claim every i, mark in old @marks { identical(@marks[i], mark) }
+  claim @drops_taken == old @drops_taken
+
+  cost = stroke.cost()
+  if @in_nib < cost { return :dry }
+  is_smeared = @wet_until(stroke, now) is not none
+  spill = if is_smeared { min(largest_spill, @in_nib - cost) } else { 0 }
+  dries_at = now + stroke.drying_time()
+  @marks.push(Mark { stroke, ink: cost, spill, is_smeared, load: @in_nib, dries_at })
+  @in_nib -= cost + spill
+  @on_page += cost + spill
+  if is_smeared { :smeared } else { :clean }
+}
+
+// Draws the newest mark back up into the nib. Returns false if there's none since the last dip.
+pub fn Ink.take_back(edit self) -> Bool {
+  claim result == (old @marks.size > old @dipped_at)
+  claim @marks.size == old @marks.size - (if result { 1 } else { 0 })
+  claim @drops_taken == old @drops_taken and @dipped_at == old @dipped_at
+
+  if @marks.size == @dipped_at { return false }
+  mark = @marks.pop() else panic("a mark was made after the last dip")
+  @in_nib += ink_in(mark)
+  @on_page -= ink_in(mark)
+  true
+}
+
+pub fn Ink.smears(self) -> Int { @marks.count(mark => mark.is_smeared) }
