@@ -74,6 +74,7 @@ pub fn Ink.write(edit self, stroke: Stroke, now: Int) -> Outcome {
   claim if result == :dry { identical(self, old self) }
   claim if result != :dry {
     @marks.size == old @marks.size + 1
+      and identical(@marks[@marks.size - 1].stroke, stroke)
       and @marks[@marks.size - 1].is_smeared == (result == :smeared)
       and @marks[@marks.size - 1].dries_at == now + stroke.drying_time()
   }

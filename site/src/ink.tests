@@ -2,11 +2,11 @@ import ./vector { Vector }
 
 // Both of these are broadside, so that each unit of length costs 24 specks.
 fn across(y: F64, length: F64 = 10.0) -> Stroke {
-  Stroke { from: Vector { y }, to: Vector { x: length, y }, angle: 90.0 }
+  Stroke { step: 0, from: Vector { y }, to: Vector { x: length, y }, angle: 90.0 }
 }
 
 fn down(x: F64, length: F64 = 10.0) -> Stroke {
-  Stroke { from: Vector { x }, to: Vector { x, y: length }, angle: 0.0 }
+  Stroke { step: 100, from: Vector { x }, to: Vector { x, y: length }, angle: 0.0 }
 }
 
 fn dipped() -> Ink {

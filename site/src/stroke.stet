@@ -7,8 +7,11 @@ pub const hairline = 2.0
 // Strokes that meet at less than about 27° run along each other, as the two halves of an i do.
 const least_crossing_sine = 0.45
 
-// One short, straight movement, with the nib's edge held at `angle` degrees.
-pub data Stroke { from: Vector, to: Vector, angle: F64 }
+// Strokes that are fewer steps apart than this make a corner, even if it has a tiny loop in it.
+const least_crossing_gap = 16
+
+// The straight movement for one step of the guide, with the nib's edge held at `angle` degrees.
+pub data Stroke { step: Size, from: Vector, to: Vector, angle: F64 }
 
 pub fn Stroke.travel(self) -> Vector { @to - @from }
 
@@ -31,7 +34,8 @@ pub fn Stroke.drying_time(self) -> Size {
 
 // Whether the center lines of the two strokes cut across each other.
 pub fn Stroke.crosses(self, other: Stroke) -> Bool {
-  @divides(other)
+  (@step - other.step).abs() >= least_crossing_gap
+    and @divides(other)
     and other.divides(self)
     and @travel().unit().cross(other.travel().unit()).abs() >= least_crossing_sine
 }

@@ -1,5 +1,5 @@
 fn line(x1: F64, y1: F64, x2: F64, y2: F64, angle: F64 = 0.0) -> Stroke {
-  Stroke { from: Vector { x: x1, y: y1 }, to: Vector { x: x2, y: y2 }, angle }
+  Stroke { step: 0, from: Vector { x: x1, y: y1 }, to: Vector { x: x2, y: y2 }, angle }
 }
 
 test "a stroke made broadside is thick, thirsty and slow to dry" {
@@ -24,17 +24,24 @@ test "at 45°, a stroke up to the right is thin and one down to the right is thi
 }
 
 test "strokes cross only where they cut across each other" {
-  bar = line(0.0, 0.0, 10.0, 0.0)
+  bar = Stroke { ..line(0.0, 0.0, 10.0, 0.0), step: 100 }
   expect line(5.0, -5.0, 5.0, 5.0).crosses(bar)
   expect not line(5.0, -5.0, 5.0, -1.0).crosses(bar)
   expect not line(11.0, -5.0, 11.0, 5.0).crosses(bar)
   expect not line(0.0, -1.0, 10.0, 1.0).crosses(bar)
-  expect not bar.crosses(bar)
+  expect not line(0.0, 0.0, 10.0, 0.0).crosses(bar)
 }
 
 test "a stroke through a joint crosses just one of its two sides" {
-  down = line(10.0, -5.0, 10.0, 5.0)
+  down = Stroke { ..line(10.0, -5.0, 10.0, 5.0), step: 100 }
   expect down.crosses(line(0.0, 0.0, 10.0, 0.0)) != down.crosses(line(10.0, 0.0, 20.0, 0.0))
+}
+
+test "a sharp corner isn't a crossing" {
+  for y in [-3.0, 3.0] {
+    turned = Stroke { ..line(3.0, 0.0, 3.0, y), step: 1 }
+    expect not turned.crosses(line(0.0, 0.0, 3.0, 0.0))
+  }
 }
 
 expect turn_between(10.0, 40.0) == 30.0

@@ -25,3 +25,6 @@ pub fn Vector.at_most(self, length: F64) -> Vector {
 
 // The point that's this share of the way to `other`.
 pub fn Vector.toward(self, other: Vector, share: F64) -> Vector { self + (other - self) * share }
+
+// Turned clockwise, so that a heading gives the direction to its right.
+pub fn Vector.quarter_turned(self) -> Vector { Vector { x: -@y, y: @x } }

@@ -1,0 +1,62 @@
+// Gates stand across the guide, and open only for a stroke of the width that they demand.
+import ./guide { Guide, step_length }
+import ./stroke { Stroke }
+
+pub type Demand = thick | thin
+
+// A gate stands on the step `at`.
+pub data Gate { at: Int, demand: Demand }
+
+// A thick stroke is within 30° of broadside, and a thin one is within about 18° of edgewise.
+pub fn Gate.admits(self, stroke: Stroke) -> Bool {
+  match @demand {
+    :thick => stroke.width() >= 21.0
+    :thin => stroke.width() <= 9.0
+  }
+}
+
+// A gate needs this many steps of fairly straight guide on each side.
+const approach = 9
+
+// Puts one gate in each stretch of `spacing` steps, making each of the demands in turn. The first
+// third of a stretch is left clear, so that there's time to twist between gates.
+pub fn place_gates(guide: Guide, spacing: Int, demands: [Demand]) -> List<Gate> {
+  require spacing >= 100 and not demands.is_empty()
+
+  List.filled_by(guide.steps.size / spacing, stretch => {
+    start = stretch * spacing
+    at = roomiest(guide, start + spacing / 3, start + spacing - approach)
+    Gate { at, demand: demands[stretch % demands.size] }
+  })
+}
+
+fn roomiest(guide: Guide, from: Int, to: Int) -> Int {
+  var best = from, most = -F64.infinity()
+  for at in from..to by 3 {
+    room = clearance(guide, at) - bend(guide, at)
+    if room > most { (best, most) = (at, room) }
+  }
+
+  best
+}
+
+// How far it is to any other part of the guide, up to the most that a gate has use for.
+fn clearance(guide: Guide, at: Int) -> F64 {
+  line = guide.line_at(at)
+  var nearest = 64.0
+  for other in line.first..line.end by 3 {
+    if (other - at).abs() < 28 { continue }
+    nearest = min(nearest, guide.steps[at].from.distance_to(guide.steps[other].from))
+  }
+
+  nearest
+}
+
+// How badly the guide turns, or jumps to another word, on either side of a step.
+fn bend(guide: Guide, at: Int) -> F64 {
+  step = guide.steps[at]
+  straight_on = step.heading() * step_length * F64(approach)
+  before = guide.steps[at - approach].from.distance_to(step.from - straight_on)
+  after = guide.steps[at + approach].from.distance_to(step.from + straight_on)
+  3.0 * (before + after)
+}

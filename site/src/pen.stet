@@ -1,0 +1,81 @@
+// The pen moves along the guide a step at a time. The trial stroke and the player both use it.
+import ./gates { Gate }
+import ./guide { Step }
+import ./ink { Ink }
+import ./stroke { Stroke }
+import ./vector { Vector }
+
+// The classic angle for an italic hand, at which upstrokes are thin and downstrokes are full.
+pub const italic_angle = 40.0
+
+const widest_drift = 44.0
+const skid_steps = 16
+
+// What came of trying to take a step.
+pub type Move = clean | smeared | dry | barred
+
+pub type Pen {
+  pub readonly ink: Ink = Ink(),
+  pub readonly angle: F64 = italic_angle,
+  // How far the nib is from the guide.
+  pub readonly drift: Vector = Vector {},
+  // How many more steps it will be out of control.
+  pub readonly skid: Int = 0,
+}
+
+pub fn Pen.new() -> Pen { Pen {} }
+
+// The step that it takes next.
+pub fn Pen.at(self) -> Size { @ink.marks.size }
+
+pub fn Pen.dip(edit self) { @ink.dip() }
+pub fn Pen.twist(edit self, degrees: F64) { @angle += degrees }
+
+// The stroke that it would make on a step, if it kept its angle and its distance from the guide.
+pub fn Pen.stroke_along(self, step: Step, at: Size) -> Stroke {
+  Stroke { step: at, from: step.from + @drift, to: step.to + @drift, angle: @angle }
+}
+
+// `lean` is the drift that the hand is steering toward.
+pub fn Pen.take_step(edit self, step: Step, gate: Gate?, lean: Vector, now: Int) -> Move {
+  spec has_moved = result == :clean or result == :smeared
+  claim @at() == old @at() + (if has_moved { 1 } else { 0 })
+  claim if not has_moved { identical(self, old self) }
+  claim if has_moved and gate is some(it) { it.admits(@ink.marks[old @at()].stroke) }
+  claim if result == :smeared { @skid > 0 } else { @skid <= old @skid }
+
+  // A gate's posts hold the nib straight, so that only its twist decides whether it passes.
+  swerve = if gate is none { @swerve(step, lean) } else { Vector {} }
+  drift = (@drift + swerve).at_most(widest_drift)
+  stroke = Stroke { ..@stroke_along(step, @at()), to: step.to + drift }
+  if gate is some(ahead) and not ahead.admits(stroke) { return :barred }
+
+  outcome = @ink.write(stroke, now)
+  if outcome == :dry { return :dry }
+  @drift = drift
+  if outcome == :smeared {
+    @skid = skid_steps
+    return :smeared
+  }
+
+  if @skid > 0 { @skid -= 1 }
+  :clean
+}
+
+// The nib eases toward the lean, which smooths a shaky hand. In a skid it slides sideways instead.
+fn Pen.swerve(self, step: Step, lean: Vector) -> Vector {
+  if @skid > 0 {
+    return step.heading().quarter_turned() * 3.4 * F64(@skid) / F64(skid_steps)
+  }
+
+  ((lean - @drift) * 0.05).at_most(0.7)
+}
+
+// Undoes one step. Returns false if the pen is already back at its last well.
+pub fn Pen.step_back(edit self, steps: [Step]) -> Bool {
+  last = copy @ink.marks.last()?.stroke else return false
+  if not @ink.take_back() { return false }
+  @drift = last.from - steps[last.step].from
+  @skid = 0
+  true
+}

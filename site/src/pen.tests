@@ -1,0 +1,51 @@
+import ./guide { Guide }
+
+fn dipped() -> Pen {
+  var pen = Pen()
+  pen.dip()
+  pen
+}
+
+fn rightward(at: Int) -> Step {
+  Step { from: Vector { x: F64(at) * 3.0 }, to: Vector { x: F64(at + 1) * 3.0 }, line: 0 }
+}
+
+test "a thick gate bars the way until the nib is twisted across it" {
+  var pen = dipped()
+  gate = Gate { at: 0, demand: :thick }
+  expect pen.take_step(rightward(0), gate, Vector { y: 40.0 }, 0) == :barred
+  pen.twist(50.0)
+  expect pen.take_step(rightward(0), gate, Vector {}, 0) == :clean
+  expect pen.ink.on_page == 72
+}
+
+test "the nib is steered off the guide, but only so far" {
+  for (lean, reached) in [(20.0, 20.0), (-500.0, -44.0)] {
+    var pen = dipped()
+    for at in 0..150 {
+      _ = pen.take_step(rightward(at), none, Vector { y: lean }, 0)
+    }
+
+    expect pen.ink.marks[149].stroke.to.y.is_near(reached, 0.1)
+  }
+}
+
+test "a loop taken in no time smears, and the skid throws the nib off the guide" {
+  steps = Guide(["l"]).steps
+  var pen = dipped()
+  while pen.take_step(steps[pen.at()], none, Vector {}, 0) == :clean { pen.dip() }
+  expect pen.ink.smears() == 1 and pen.drift == Vector {}
+  for _ in 0..16 { _ = pen.take_step(steps[pen.at()], none, Vector {}, 0) }
+  expect pen.drift.length() > 25.0 and pen.skid == 0
+}
+
+test "stepping back leaves the nib where it was at the well, with the same ink" {
+  steps = List.filled_by(20, at => rightward(at))
+  var pen = dipped()
+  for step in steps[..10] { _ = pen.take_step(step, none, Vector { y: 20.0 }, 0) }
+  pen.dip()
+  at_well = copy pen
+  for step in steps[10..] { _ = pen.take_step(step, none, Vector { y: 20.0 }, 0) }
+  while pen.step_back(steps) {}
+  expect pen.ink == at_well.ink and pen.drift.distance_to(at_well.drift) < 0.001
+}
