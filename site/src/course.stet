@@ -1,0 +1,23 @@
+// A folio that's been laid out and tried, and is ready to race.
+import ./folios { Folio }
+import ./gates { Gate, place_gates }
+import ./guide { Guide }
+import ./trial { Trial }
+import ./wells { Leg, Spent, space_wells }
+
+pub data Course { folio: Folio, guide: Guide, gates: List<Gate>, trial: Trial, legs: List<Leg> }
+
+pub fn Course.new(folio: Folio) -> Course {
+  guide = Guide(folio.lines)
+  gates = place_gates(guide, folio.gate_spacing, folio.demands)
+  trial = Trial(guide, gates, folio.pace)
+  spent = trial.marks.map(mark => Spent.of(mark.ink) else panic("one step took over a drop"))
+  Course { folio, guide, gates, trial, legs: space_wells(spent, folio.spare) }
+}
+
+pub fn Course.length(self) -> Int { @guide.steps.size }
+pub fn Course.has_well(self, at: Int) -> Bool { @legs.any(leg => leg.from == at) }
+
+// The gate on this step, or else the first one after it.
+pub fn Course.next_gate(self, at: Int) -> Gate? { @gates.first_where(gate => gate.at >= at) }
+pub fn Course.gate_on(self, at: Int) -> Gate? { @gates.first_where(gate => gate.at == at) }

@@ -1,0 +1,34 @@
+import ./folios { folios }
+import ./ink { Ink }
+
+test "the trial passes every gate without a smear" {
+  course = Course(folios[each(0..6)])
+  expect course.trial.marks.size == course.length()
+  expect course.trial.marks.all(mark => not mark.is_smeared)
+  expect course.gates.all(gate => gate.admits(course.trial.marks[gate.at].stroke))
+}
+
+test "the trial can be written again with only the ink from the wells" {
+  course = Course(folios[each(0..6)])
+  var ink = Ink()
+  for at, mark in course.trial.marks {
+    if course.has_well(at) { ink.dip() }
+    expect ink.write(mark.stroke, course.trial.times[at]) == :clean
+  }
+}
+
+test "with half as much again to spare, the trial uses just under six drops between wells" {
+  course = Course(folios[1])
+  expect course.legs.size > 4
+  for leg in course.legs[..course.legs.size - 1] {
+    used = course.trial.marks[leg.from..leg.to].sum(mark => Int(mark.stroke.cost()))
+    expect 12_000 - 72 < used <= 12_000
+  }
+}
+
+test "the trial pen's place and its time agree" {
+  trial = Course(folios[0]).trial
+  expect (trial.time_at(0), trial.time_at(10)) == (0, 140)
+  expect (trial.steps_by(0), trial.steps_by(139), trial.steps_by(140)) == (0, 9, 10)
+  expect trial.steps_by(trial.total_time()) == trial.marks.size
+}

@@ -1,0 +1,42 @@
+// The pages that there are to write. Several are complaints that scribes left in their margins.
+import ./gates { Demand }
+import ./wells { Spare }
+
+// `pace` is how many milliseconds the trial pen takes over a step.
+pub data Folio {
+  numeral: Text,
+  lines: List<Text>,
+  spare: Spare,
+  pace: Int,
+  gate_spacing: Int,
+  demands: List<Demand>,
+}
+
+pub fn Folio.title(self) -> Text { @lines.join(" ") }
+
+fn folio(
+  numeral: Str,
+  text: Str,
+  spare: Spare,
+  pace: Int,
+  gate_spacing: Int,
+  demands: [Demand],
+) -> Folio {
+  Folio {
+    numeral,
+    lines: text.split('/').list().map(line => Text(line)),
+    spare,
+    pace,
+    gate_spacing,
+    demands,
+  }
+}
+
+pub const folios: List<Folio> = [
+  folio("I", "dip the/quill", 70, 14, 700, [:thick]),
+  folio("II", "oh my/hand", 50, 12, 480, [:thick]),
+  folio("III", "the ink/is thin", 35, 10, 400, [:thick, :thin]),
+  folio("IV", "festina/lente", 25, 9, 320, [:thick, :thick, :thin]),
+  folio("V", "words fly/writing/remains", 15, 8, 320, [:thick, :thick, :thin]),
+  folio("VI", "before/the nib/runs dry", 5, 7, 280, [:thick, :thick, :thin]),
+]

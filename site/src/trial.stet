@@ -1,0 +1,53 @@
+// Before a page is played, a careful pen writes all of it, dipping as often as it likes. What it
+// spends decides where the wells go, and its time is the one to beat.
+import ./gates { Gate }
+import ./guide { Guide }
+import ./ink { Mark }
+import ./pen { Pen, italic_angle }
+import ./stroke { turn_between }
+import ./vector { Vector }
+
+const degrees_per_step = 1.5
+
+// The pen starts to twist this many steps before a gate.
+const foresight = 40
+
+// `times` has the time at which each mark was made, in milliseconds.
+pub data Trial { marks: List<Mark>, times: List<Int> }
+
+pub fn Trial.new(guide: Guide, gates: [Gate], pace: Int) -> Trial {
+  var pen = Pen(), times = List<Int>(), now = 0
+  while pen.at() < guide.steps.size {
+    at = pen.at()
+    step = guide.steps[at]
+    turn = turn_between(pen.angle, wanted_angle(guide, gates, at))
+    pen.twist(turn.clamp(-degrees_per_step, degrees_per_step))
+    pen.dip()
+
+    // It waits for wet ink to dry, and so never smears.
+    now += pace
+    now = pen.ink.wet_until(pen.stroke_along(step, at), now) else now
+    gate = gates.first_where(it => it.at == at)
+    if pen.take_step(step, gate, Vector {}, now) != :barred { times.push(now) }
+  }
+
+  Trial { marks: pen.ink.marks, times }
+}
+
+// The pen keeps as close to the italic angle as the next gate comfortably allows.
+fn wanted_angle(guide: Guide, gates: [Gate], at: Int) -> F64 {
+  gate = gates.first_where(it => at <= it.at <= at + foresight) else return italic_angle
+  edgewise = guide.steps[gate.at].heading().angle()
+  (ideal, leeway) = if gate.demand == :thick { (edgewise + 90.0, 22.0) } else { (edgewise, 12.0) }
+  ideal + turn_between(ideal, italic_angle).clamp(-leeway, leeway)
+}
+
+pub fn Trial.total_time(self) -> Int { @time_at(@times.size) }
+
+// How long the trial pen took to make this many steps.
+pub fn Trial.time_at(self, steps: Int) -> Int {
+  if steps == 0 { 0 } else { @times[steps - 1] }
+}
+
+// How many steps it had made by this time.
+pub fn Trial.steps_by(self, time: Int) -> Int { @times.partition_point(made => made <= time) }
