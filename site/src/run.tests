@@ -1,0 +1,114 @@
+import ./folios { folios }
+import ./stroke { turn_between }
+
+// Points a little way on from the nib. Where the guide doubles back, that's more steps ahead.
+fn just_ahead(run: Run, course: Course) -> Vector {
+  at = run.pen.at()
+  ahead = course.guide.steps[at..course.guide.line_at(at).end]
+  far_enough = ahead.first_where(step => step.to.distance_to(ahead[0].from) > 40.0)
+  far_enough?.to else ahead[ahead.size - 1].to
+}
+
+fn hold_at(edit run: Run, angle: F64) { run.twist(turn_between(run.pen.angle, angle)) }
+
+// Plays with the trial pen's angles, for up to five minutes.
+fn play(course: Course, minds_wet_ink: Bool) -> (Run, List<Event>) {
+  var run = Run(), events = List<Event>()
+  while run.phase != :finished and run.now < 300_000 {
+    run.take_up_pen()
+    at = run.pen.at()
+    hold_at(edit run, course.trial.marks[at].stroke.angle)
+    next = run.pen.stroke_along(course.guide.steps[at], at)
+    waits = minds_wet_ink and run.pen.ink.wet_until(next, run.now) is not none
+    events.append(run.advance(course, if waits { none } else { just_ahead(run, course) }, 4.0))
+  }
+
+  (run, events)
+}
+
+test "a careful player finishes each folio without running dry" {
+  course = Course(folios[each(0..6)])
+  (run, events) = play(course, true)
+  expect run.phase == :finished and run.times_dry == 0
+  expect events.count(event => event == :passed_gate) == course.gates.size
+  expect events.count(event => event is :dipped(_)) == course.legs.size - 1
+  expect events.count(event => event == :ended_line) == course.folio.lines.size - 1
+}
+
+test "a player who never waits smears the loops, and one who waits doesn't" {
+  course = Course(folios[0])
+  (hasty, events) = play(course, false)
+  expect hasty.phase == :finished and hasty.pen.ink.smears() >= 3
+  expect events.count(event => event == :smeared) == hasty.pen.ink.smears()
+  expect play(course, true).0.pen.ink.smears() == 0
+}
+
+test "a shaky hand that cuts corners is followed to the end" {
+  course = Course(folios[each(0..6)])
+  var run = Run(), place = 0.0, hand = Vector {}
+  while run.phase != :finished and run.now < 300_000 {
+    at = run.pen.at()
+    if run.is_waiting() { (place, hand) = (F64(at), run.nib(course)) }
+    run.take_up_pen()
+    hold_at(edit run, course.guide.steps[at].heading().angle())
+    if course.gate_on(at)?.demand == :thick { run.twist(90.0) }
+
+    place = min(place + 0.4, F64(min(at + 50, course.guide.line_at(at).end - 1)))
+    hand = hand.toward(course.guide.steps[place.to_int_clamped()].to, 0.06)
+    shake = Vector { x: (F64(run.now) / 170.0).sin(), y: (F64(run.now) / 230.0).sin() } * 16.0
+    _ = run.advance(course, hand + shake, 4.0)
+  }
+
+  // The hand takes 10 ms a step, and each skid costs a second and a third.
+  expect run.phase == :finished
+  expect run.elapsed < course.length() * 11 + run.pen.ink.smears() * 1333
+}
+
+test "a nib that's held broadside runs dry, and goes back to its well with the ink it had" {
+  course = Course(folios[1])
+  well = course.legs[1].from
+  var run = Run(), at_well = Run()
+  run.take_up_pen()
+  while run.phase == :writing {
+    at = run.pen.at()
+    if at == well { at_well = copy run }
+    hold_at(
+      edit run,
+      course.guide.steps[at].heading().angle() + (if at < well { 0.0 } else { 90.0 }),
+    )
+    _ = run.advance(course, just_ahead(run, course), 4.0)
+  }
+
+  expect run.phase is :dry(_) and run.times_dry == 1 and run.pen.ink.in_nib < 80
+  when_dry = run.elapsed
+  _ = run.advance(course, none, 5000.0)
+  expect run.phase == :lifted and run.pen.ink == at_well.pen.ink
+  expect run.elapsed > when_dry + dry_time
+}
+
+test "ink dries while the pen is lifted, but nothing happens in a pause" {
+  course = Course(folios[0])
+  var run = Run()
+  _ = run.advance(course, just_ahead(run, course), 1000.0)
+  expect (run.now, run.elapsed, run.pen.at()) == (1000, 0, 0)
+  run.take_up_pen()
+  _ = run.advance(course, none, 400.0)
+  expect (run.now, run.elapsed, run.pen.at()) == (1400, 400, 0)
+
+  run.pause()
+  paused = copy run
+  run.twist(30.0)
+  _ = run.advance(course, just_ahead(run, course), 1000.0)
+  expect run == paused
+}
+
+test "the frame rate makes no difference" {
+  course = Course(folios[0])
+  aim = course.guide.point_at(60)
+  var slow = Run()
+  slow.take_up_pen()
+  var fast = copy slow
+  _ = slow.advance(course, aim, 200.0)
+  for _ in 0..80 { _ = fast.advance(course, aim, 2.5) }
+  expect slow == fast and slow.pen.at() > 30
+}

@@ -1,0 +1,22 @@
+const page = Guide(["hole", "in"])
+
+test "the pull is toward the step under the pointer" {
+  expect pull(page, 100, page.point_at(120)) == Pull { lead: 20, miss: Vector {} }
+}
+
+test "a pointer behind the nib doesn't move it, and one that's far away lets go" {
+  expect pull(page, 100, page.point_at(90))?.speed() == 0.0
+  expect pull(page, 100, page.point_at(100) + Vector { y: -200.0 }) is none
+}
+
+test "a pointer that's just ahead never pulls the nib round a loop or a corner" {
+  for at in 0..page.lines[0].end - 20 {
+    expect pull(page, at, page.point_at(at + 5)) is some(found) and found.lead <= 5
+  }
+}
+
+test "straying from the guide is slower" {
+  true_pull = Pull { lead: 10, miss: Vector {} }
+  expect Pull { lead: 10, miss: Vector { x: reach } }.speed()
+    .is_near(true_pull.speed() / 4.0, 0.0001)
+}
