@@ -1,0 +1,115 @@
+// The ink that's on the page.
+import browser
+import random
+import ../bounds { Bounds }
+import ../guide { Guide }
+import ../ink { Mark, nib_capacity }
+import ../pen { italic_angle }
+import ../stroke { Stroke, hairline, nib_width }
+import ../vector { Vector }
+import ./brush { Brush, disc, gold, line }
+
+// Paints the marks as they look at the time `now`.
+pub fn paint_writing(brush: Brush, guide: Guide, marks: [Mark], now: Int, in_view: Bounds) {
+  for mark in marks {
+    if mark.is_smeared { paint_smear(brush, mark, shade_of(mark, now).color()) }
+  }
+
+  // Neighbors of one shade are filled together, since a page has thousands of marks.
+  near_view = in_view.grown(nib_width)
+  var shade = Shade { wetness: 0, paleness: 0 }
+  brush.begin_path()
+  for mark in marks {
+    if not near_view.has(mark.stroke.to) { continue }
+    if shade_of(mark, now) != shade {
+      fill_strokes(brush, shade.color())
+      shade = shade_of(mark, now)
+    }
+
+    trace_stroke(brush, mark.stroke)
+  }
+
+  fill_strokes(brush, shade.color())
+  paint_accents(brush, guide, marks.size)
+}
+
+// Each of these goes from 0 to 10.
+data Shade { wetness: Int, paleness: Int }
+
+// Ink is plainly blue for just as long as it would smear. It's paler as the nib empties.
+fn shade_of(mark: Mark, now: Int) -> Shade {
+  wetness = if mark.is_wet(now) { min(10, 6 + (mark.dries_at - now) / 200) } else { 0 }
+  Shade { wetness, paleness: max(0, 10 - mark.load * 16 / nib_capacity) }
+}
+
+fn Shade.color(self) -> Text {
+  "rgb({@channel(30, 104, 38)} {@channel(22, 72, 92)} {@channel(30, 50, 226)})"
+}
+
+fn Shade.channel(self, full: Int, pale: Int, wet: Int) -> Int {
+  dry = full + (pale - full) * @paleness / 10
+  dry + (wet - dry) * @wetness / 10
+}
+
+// Traces the shape that the nib's edge sweeps. It's a hairline thicker each way, so that an
+// edgewise stroke shows and neighbors overlap. All wind the same way, so that overlaps are filled.
+fn trace_stroke(brush: Brush, stroke: Stroke) {
+  along = Vector.at_angle(stroke.angle)
+  edge = if along.cross(stroke.travel()) < 0.0 { -along } else { along }
+  (half, lip) = (edge * nib_width / 2.0, edge.quarter_turned() * hairline / 2.0)
+  leads_right = stroke.travel().cross(lip) > 0.0
+  corners = [
+    stroke.from - half - lip,
+    stroke.from + half - lip,
+    if leads_right { stroke.to + half - lip } else { stroke.from + half + lip },
+    stroke.to + half + lip,
+    stroke.to - half + lip,
+    if leads_right { stroke.from - half + lip } else { stroke.to - half - lip },
+  ]
+  brush.move_to(corners[0].x, corners[0].y)
+  for corner in corners[1..] { brush.line_to(corner.x, corner.y) }
+}
+
+fn fill_strokes(brush: Brush, color: Str) {
+  brush.fill_style = color
+  brush.fill()
+  brush.begin_path()
+}
+
+fn paint_accents(brush: Brush, guide: Guide, written: Int) {
+  for accent in guide.accents {
+    if accent.after > written { break }
+    trace_stroke(brush, Stroke {
+      step: accent.after,
+      from: accent.from,
+      to: accent.to,
+      angle: italic_angle - 10.0,
+    })
+  }
+
+  fill_strokes(brush, gold)
+}
+
+// A blot, with streaks and spatter in the direction of the skid.
+fn paint_smear(brush: Brush, mark: Mark, color: Str) {
+  var chance = random.new(mark.stroke.step)
+  center = mark.stroke.to
+  for _ in 0..16 {
+    way = Vector.at_angle(mark.stroke.travel().angle() - 65.0 * chance.float())
+    start = center + Vector.at_angle(360.0 * chance.float()) * 11.0
+    brush.global_alpha = 0.16
+    line(
+      brush,
+      start,
+      start + way * (22.0 + 50.0 * chance.float()),
+      4.0 + 9.0 * chance.float(),
+      color,
+    )
+    brush.global_alpha = 0.85
+    disc(brush, start.toward(center, 0.3), 4.0 + 5.0 * chance.float(), color)
+    fleck = center + Vector.at_angle(360.0 * chance.float()) * (18.0 + 30.0 * chance.float())
+    disc(brush, fleck, 2.6 * chance.float(), color)
+  }
+
+  brush.global_alpha = 1
+}
