@@ -25,16 +25,18 @@ pub fn place_gates(guide: Guide, spacing: Int, demands: [Demand]) -> List<Gate> 
 
   List.filled_by(guide.steps.size / spacing, stretch => {
     start = stretch * spacing
-    at = roomiest(guide, start + spacing / 3, start + spacing - approach)
-    Gate { at, demand: demands[stretch % demands.size] }
+    demand = demands[stretch % demands.size]
+    Gate { at: best_place(guide, demand, start + spacing / 3, start + spacing - approach), demand }
   })
 }
 
-fn roomiest(guide: Guide, from: Int, to: Int) -> Int {
+fn best_place(guide: Guide, demand: Demand, from: Int, to: Int) -> Int {
   var best = from, most = -F64.infinity()
   for at in from..to by 3 {
-    room = clearance(guide, at) - bend(guide, at)
-    if room > most { (best, most) = (at, room) }
+    // A thick upstroke spoils the look of a letter.
+    ugliness = if demand == :thick and guide.steps[at].heading().y < -0.2 { 60.0 } else { 0.0 }
+    merit = clearance(guide, at) - bend(guide, at) - ugliness
+    if merit > most { (best, most) = (at, merit) }
   }
 
   best

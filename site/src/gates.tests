@@ -11,6 +11,11 @@ test "a gate admits only the width that it demands" {
   expect angles.filter(angle => thin.admits(rightward(angle))) == [0.0, 18.0]
 }
 
+test "thick gates keep off the upstrokes" {
+  guide = Guide(["before", "the nib", "runs dry"])
+  expect place_gates(guide, 280, [:thick]).all(gate => guide.steps[gate.at].heading().y >= -0.2)
+}
+
 test "gates take turns, well apart, and never stand on a corner" {
   guide = Guide(["minimum", "is a joy"])
   gates = place_gates(guide, 300, [:thick, :thick, :thin])
