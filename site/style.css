@@ -10,10 +10,17 @@
 
 .desk {
   display: grid;
-  grid-template: minmax(0, 1fr) / minmax(0, 1fr);
+  grid-template: "panel stage" minmax(0, 1fr) / 25rem minmax(0, 1fr);
   height: 100dvh;
   background: radial-gradient(ellipse at 62% 35%, #4a3020, #21150f 75%);
   color: #f4e9cf;
 }
 
-canvas { display: block; width: 100%; height: 100% }
+.desk.racing {
+  grid-template: "top" auto "stage" minmax(0, 1fr) "bottom" auto / minmax(0, 1fr);
+  -webkit-user-select: none;
+  user-select: none;
+}
+
+canvas { grid-area: stage; width: 100%; height: 100% }
+.racing canvas { cursor: crosshair; touch-action: none }

@@ -164,8 +164,8 @@ pub fn accent(name: Char) -> (Vector, Vector)? {
   match name {
     'i' => (point("-6,154"), point("8,138"))
     'j' => (point("0,154"), point("14,138"))
-    't' => (point("-40,104"), point("48,112"))
-    'x' => (point("2,-4"), point("78,104"))
+    't' => (point("-40,104"), point("48,106"))
+    'x' => (point("14,-8"), point("68,108"))
     else => none
   }
 }

@@ -1,18 +1,16 @@
-import test_tabs { TestColor, css, open_tab, wait }
-import ./camera { Camera }
-import ./folios { folios }
-import ./guide { Guide }
-import ./paint/sheet { sheet_of }
-import ./vector { Vector }
+import test_tabs { wait }
+import ./course { Course }
+import ./player { color_on_sheet, fresh_dry_ink, open_game }
 
-test "the trial pen writes the title" with test_tabs {
-  tab = open_tab("/")
-  tab.set_frame_rate(10)
-  guide = Guide(folios[5].lines)
-  camera = Camera.fitting(sheet_of(guide).grown(60.0), Vector { x: 1280.0, y: 800.0 })
-  spot = camera.to_screen(guide.point_at(guide.steps.size - 80))
-  wait(300ms)
-  expect tab.color_at(css("canvas"), spot.x, spot.y) == TestColor { r: 244, g: 233, b: 207, a: 255 }
-  wait(9s)
-  expect tab.color_at(css("canvas"), spot.x, spot.y).r < 110
+with test_tabs
+
+test "the trial pen writes the title" {
+  tab = open_game()
+  tab.resize(1280, 800)
+  course = Course(folios[5])
+  last_gate = course.gates.last_where(gate => gate.demand == :thick) else panic("it has gates")
+  wait(2s)
+  expect color_on_sheet(tab, course, course.guide.point_at(last_gate.at)).r > 160
+  wait(7s)
+  expect color_on_sheet(tab, course, course.guide.point_at(last_gate.at)) == fresh_dry_ink
 }

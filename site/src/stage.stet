@@ -1,30 +1,48 @@
 // The canvas, and the loop that moves the game on and paints it.
 import browser
 import ./camera { Camera }
+import ./controls
 import ./game
-import ./paint/brush { look_through }
-import ./paint/sheet { paint_sheet, sheet_of }
-import ./paint/writing { paint_writing }
+import ./paint/brush { Brush, look_through }
+import ./paint/scene { paint_demonstration, paint_race }
+import ./paint/sheet { sheet_of }
 import ./vector { Vector }
+
+var camera = Camera {}
 
 fn animate(canvas: HTMLCanvasElement) {
   brush = canvas.get_context("2d") else return
   var last_frame = await Window.next_frame()
+  @camera = wanted_camera(fit_pixels(canvas))
   loop {
     now = await Window.next_frame()
 
     // A hidden tab gets no frames, so a long gap counts as a short one.
-    game.advance(min(now - last_frame, 100.0))
+    time = min(now - last_frame, 100.0)
     last_frame = now
-    guide = game.course.guide
-    camera = Camera.fitting(sheet_of(guide).grown(60.0), fit_pixels(canvas))
-    brush.reset_transform()
-    brush.clear_rect(0, 0, canvas.width, canvas.height)
-    look_through(brush, camera, window.device_pixel_ratio)
-    time = game.shown_time.to_int_clamped()
-    written = game.course.trial.steps_by(time)
-    paint_sheet(brush, guide, F64(written) / F64(guide.steps.size))
-    paint_writing(brush, guide, game.course.trial.marks[..written], time, camera.in_view())
+    _ = game.advance(time, controls.aim(@camera), controls.take_twist(time))
+    @camera = @camera.eased(wanted_camera(fit_pixels(canvas)), time)
+    paint(brush)
+  }
+}
+
+fn wanted_camera(size: Vector) -> Camera {
+  if game.screen == :racing {
+    return Camera.following(game.course.guide, game.run.pen.at(), size)
+  }
+
+  Camera.fitting(sheet_of(game.course.guide).grown(60.0), size)
+}
+
+fn paint(brush: Brush) {
+  brush.reset_transform()
+  brush.clear_rect(0, 0, brush.canvas.width, brush.canvas.height)
+  look_through(brush, @camera, window.device_pixel_ratio)
+  in_view = @camera.in_view()
+  if game.screen == :choosing {
+    paint_demonstration(brush, game.course, game.demonstration_time.to_int_clamped(), in_view)
+  } else {
+    paint_race(brush, game.course, game.run, in_view)
   }
 }
 
@@ -46,5 +64,10 @@ pub view Stage() {
     role="img"
     aria-label="A page that reads: {game.course.folio.title()}"
     on.mount={await animate(element)}
+    on.pointerdown={controls.press_pointer(event, @camera)}
+    on.pointermove={controls.move_pointer(event)}
+    on.pointerleave={controls.lose_pointer(event)}
+    on.pointercancel={controls.lose_pointer(event)}
+    on.wheel={controls.turn_wheel(event)}
   ></canvas>
 }

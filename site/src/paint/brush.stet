@@ -51,3 +51,10 @@ pub fn placed(brush: Brush, place: Vector, angle: F64, paint: fn()) {
   paint()
   brush.restore()
 }
+
+// Goes this share of the way round, clockwise from the top.
+pub fn ring(brush: Brush, center: Vector, radius: F64, share: F64, width: F64, color: Str) {
+  brush.begin_path()
+  brush.arc(center.x, center.y, radius, -tau / 4.0, tau * (share - 0.25))
+  outline(brush, width, color)
+}

@@ -43,7 +43,7 @@ fn paint_age(brush: Brush, sheet: Bounds) {
   }
 
   var chance = random.new(7)
-  for _ in 0..420 {
+  for _ in 0..200 {
     x = sheet.left + chance.float() * sheet.width()
     y = sheet.top + chance.float() * sheet.height()
     disc(brush, Vector { x, y }, 0.7 + chance.float().powi(4) * 2.6, "rgb(140 96 40 / 0.14)")

@@ -7,7 +7,7 @@ import ../ink { Mark, nib_capacity }
 import ../pen { italic_angle }
 import ../stroke { Stroke, hairline, nib_width }
 import ../vector { Vector }
-import ./brush { Brush, disc, gold, line }
+import ./brush { Brush, dark_gold, disc, gold, line, outline }
 
 // Paints the marks as they look at the time `now`.
 pub fn paint_writing(brush: Brush, guide: Guide, marks: [Mark], now: Int, in_view: Bounds) {
@@ -15,13 +15,13 @@ pub fn paint_writing(brush: Brush, guide: Guide, marks: [Mark], now: Int, in_vie
     if mark.is_smeared { paint_smear(brush, mark, shade_of(mark, now).color()) }
   }
 
-  // Neighbors of one shade are filled together, since a page has thousands of marks.
+  // A page has thousands of marks, and it's quickest to fill them a few dozen at a time.
   near_view = in_view.grown(nib_width)
   var shade = Shade { wetness: 0, paleness: 0 }
   brush.begin_path()
   for mark in marks {
     if not near_view.has(mark.stroke.to) { continue }
-    if shade_of(mark, now) != shade {
+    if shade_of(mark, now) != shade or mark.stroke.step % 24 == 0 {
       fill_strokes(brush, shade.color())
       shade = shade_of(mark, now)
     }
@@ -66,8 +66,8 @@ fn trace_stroke(brush: Brush, stroke: Stroke) {
     stroke.to - half + lip,
     if leads_right { stroke.from - half + lip } else { stroke.to - half - lip },
   ]
-  brush.move_to(corners[0].x, corners[0].y)
-  for corner in corners[1..] { brush.line_to(corner.x, corner.y) }
+  brush.move_to(corners[5].x, corners[5].y)
+  for corner in corners { brush.line_to(corner.x, corner.y) }
 }
 
 fn fill_strokes(brush: Brush, color: Str) {
@@ -83,10 +83,11 @@ fn paint_accents(brush: Brush, guide: Guide, written: Int) {
       step: accent.after,
       from: accent.from,
       to: accent.to,
-      angle: italic_angle - 10.0,
+      angle: italic_angle,
     })
   }
 
+  outline(brush, 3.0, dark_gold)
   fill_strokes(brush, gold)
 }
 

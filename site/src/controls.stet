@@ -1,0 +1,110 @@
+// What the player's hands are doing, with a mouse, a keyboard or fingers.
+import ./camera { Camera }
+import ./game
+import ./steering
+import ./vector { Vector }
+
+const degrees_per_ms = 0.15
+const degrees_per_wheel_pixel = 0.12
+
+// The arrow keys point this far ahead of the nib.
+const arrow_reach = 38.0
+
+pub type Control = left | right | up | down | anticlockwise | clockwise
+
+// Keys go by their place on the keyboard, so that twisting is under the left hand in any layout.
+table control_of(code: Str) -> Control? {
+  "ArrowLeft"  => :left
+  "ArrowRight" => :right
+  "ArrowUp"    => :up
+  "ArrowDown"  => :down
+  "KeyA"       => :anticlockwise
+  "KeyD"       => :clockwise
+  else         => none
+}
+
+data Pointer { id: Int, pixel: Vector, is_finger: Bool }
+
+var held = Set<Control>()
+var pointer: Pointer? = none
+
+// How far the wheel has asked the nib to turn, and it hasn't yet.
+var wheel_turn = 0.0
+
+pub fn hold(control: Control) { @held.add(control) }
+pub fn release(control: Control) { @held.swap_remove(control) }
+
+pub fn press_key(event: KeyEvent) {
+  if game.screen != :racing or event.ctrl or event.meta or event.alt { return }
+  control = control_of(event.code) else return
+  event.prevent_default()
+  if event.repeat { return }
+  hold(control)
+  if control is :left | :right | :up | :down {
+    @pointer = none
+    game.take_up_pen()
+  }
+}
+
+pub fn release_key(event: KeyEvent) {
+  if control_of(event.code) is some(control) { release(control) }
+}
+
+// The first finger on the page steers, and any others are ignored.
+fn is_extra(event: PointerEvent) -> Bool {
+  @pointer is some(first) and first.is_finger and first.id != event.id
+}
+
+pub fn move_pointer(event: PointerEvent) {
+  if is_extra(event) { return }
+  @pointer = Pointer {
+    id: event.id,
+    pixel: Vector { x: event.x, y: event.y },
+    is_finger: event.touch,
+  }
+}
+
+pub fn press_pointer(event: PointerEvent, camera: Camera) {
+  if game.screen != :racing or event.button != 0 or is_extra(event) { return }
+  move_pointer(event)
+  pressed = camera.to_page(Vector { x: event.x, y: event.y })
+  if pressed.distance_to(game.run.nib(game.course)) <= steering.reach { game.take_up_pen() }
+}
+
+pub fn lose_pointer(event: PointerEvent) {
+  if @pointer?.id == event.id { @pointer = none }
+}
+
+pub fn turn_wheel(event: PointerEvent) {
+  if game.screen != :racing or event.ctrl { return }
+  event.prevent_default()
+  @wheel_turn -= event.dy * degrees_per_wheel_pixel
+}
+
+// A key that's let go in another window is never reported.
+task rest_when_away {
+  loop {
+    await Window.wait_for(["blur"])
+    @held = Set<Control>()
+    game.pause()
+  }
+}
+
+// Where on the page the player is steering to.
+pub fn aim(camera: Camera) -> Vector? {
+  arrows = Vector { x: axis(:left, :right), y: axis(:up, :down) }
+  if arrows == Vector {} { return camera.to_page((try @pointer).pixel) }
+  game.course.guide.point_at(game.run.pen.at()) + arrows.unit() * arrow_reach
+}
+
+// How many degrees the nib turns in this many milliseconds. A notch of the wheel is spread over
+// several frames, so that it leaves no step in the stroke.
+pub fn take_twist(time: F64) -> F64 {
+  by_wheel = @wheel_turn * min(1.0, time / 70.0)
+  @wheel_turn -= by_wheel
+  by_wheel + axis(:clockwise, :anticlockwise) * degrees_per_ms * time
+}
+
+fn axis(less: Control, more: Control) -> F64 {
+  (if @held.has(more) { 1.0 } else { 0.0 }) - (if @held.has(less) { 1.0 } else { 0.0 })
+}

@@ -1,0 +1,68 @@
+import test_tabs { css, wait }
+import ./player { Player, fresh_dry_ink, start_first_folio }
+
+with test_tabs
+
+// Around this step, the first flourish sweeps to the left and a little upward.
+const sweep = 100
+
+fn is_inked(player: Player, at: Int, distance: F64 = 0.0) -> Bool {
+  player.color_of(player.beside(at, distance: distance)).r < 110
+}
+
+test "the nib follows the pointer only once it's been taken up" {
+  var player = start_first_folio()
+  player.click_at(player.beside(400))
+  player.trace_to(150)
+  expect not is_inked(player, sweep)
+  player.at = 0
+  player.take_up_pen()
+  player.trace_to(150)
+  expect is_inked(player, sweep)
+}
+
+test "ink goes on blue, and dries black" {
+  var player = start_first_folio()
+  player.take_up_pen()
+  player.trace_to(150)
+  expect player.color_of(player.beside(sweep)).b == 226
+  wait(3s)
+  expect player.color_of(player.beside(sweep)) == fresh_dry_ink
+}
+
+test "the keys and the wheel twist the nib, and so change the width of the stroke" {
+  twist = each("none", "key", "wheel")
+  var player = start_first_folio()
+  if twist == "key" { player.hold_key("d", 400ms) }
+  if twist == "wheel" { player.tab.scroll_by(css("canvas"), 0.0, 500.0) }
+  player.take_up_pen()
+  player.trace_to(150)
+  expect is_inked(player, sweep, distance: 6.0) == (twist == "none")
+  expect is_inked(player, 28)
+}
+
+test "the arrow keys steer" {
+  player = start_first_folio()
+  player.hold_key("right", 400ms)
+  player.hold_key("down", 400ms)
+  expect not is_inked(player, sweep)
+  player.hold_key("left", 1500ms)
+  expect player.color_of(player.beside(sweep)).r < 110
+}
+
+test "a finger steers, a second one is ignored, and a canceled touch lets go" {
+  player = start_first_folio()
+  (tab, canvas) = (player.tab, css("canvas"))
+  [start, near, far] =
+    [0, 60, 136].map(at => player.pixel_of(player.beside(at))) else panic("three")
+  tab.finger_down(canvas, start.x, start.y)
+  tab.finger_move(canvas, near.x, near.y)
+  wait(1s)
+  tab.finger_down(canvas, far.x, far.y, finger: 2)
+  wait(1s)
+  expect is_inked(player, 22) and not is_inked(player, sweep)
+  tab.cancel_touch()
+  tab.finger_down(canvas, far.x, far.y, finger: 3)
+  wait(1s)
+  expect is_inked(player, sweep)
+}

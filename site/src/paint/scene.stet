@@ -1,0 +1,34 @@
+// Puts the parts of the picture together.
+import browser
+import ../bounds { Bounds }
+import ../course { Course }
+import ../guide { Guide }
+import ../ink { Mark }
+import ../run { Run }
+import ./brush { Brush }
+import ./nib { paint_ink_ring, paint_nib }
+import ./sheet { paint_sheet }
+import ./track { paint_guide, paint_way_on }
+import ./writing { paint_writing }
+
+// The sheet with the marks that have been made on it, and the guide for the rest.
+pub fn paint_page(brush: Brush, guide: Guide, marks: [Mark], now: Int, in_view: Bounds) {
+  paint_sheet(brush, guide, F64(marks.size) / F64(guide.steps.size))
+  paint_guide(brush, guide, marks.size, in_view)
+  paint_writing(brush, guide, marks, now, in_view)
+}
+
+pub fn paint_demonstration(brush: Brush, course: Course, now: Int, in_view: Bounds) {
+  written = course.trial.steps_by(now)
+  paint_page(brush, course.guide, course.trial.marks[..written], now, in_view)
+  next = course.trial.marks.get(written) else return
+  paint_nib(brush, next.stroke.from, next.stroke.angle)
+}
+
+pub fn paint_race(brush: Brush, course: Course, run: Run, in_view: Bounds) {
+  paint_page(brush, course.guide, run.pen.ink.marks, run.now, in_view)
+  if run.phase == :finished { return }
+  paint_way_on(brush, course.guide, run.pen.at())
+  paint_ink_ring(brush, run.nib(course), run.pen.ink.in_nib)
+  paint_nib(brush, run.nib(course), run.pen.angle)
+}

@@ -1,0 +1,83 @@
+// Plays the game in a tab, for the page tests.
+import test_tabs { BrowserTab, TestColor, css, open_tab, wait }
+import ./camera { Camera }
+import ./course { Course }
+import ./folios { folios }
+import ./paint/sheet { sheet_of }
+import ./vector { Vector }
+
+pub const vellum = TestColor { r: 244, g: 233, b: 207, a: 255 }
+pub const fresh_dry_ink = TestColor { r: 30, g: 22, b: 30, a: 255 }
+
+// `at` is the step that the pointer has been taken to.
+pub data Player { tab: BrowserTab, course: Course, at: Int = 0 }
+
+// In a window as wide and low as this a whole line fits, so the page keeps still.
+pub fn open_game(address: Str = "/") -> BrowserTab {
+  tab = open_tab(address)
+  tab.resize(1500, 480)
+  tab.set_frame_rate(10)
+  tab
+}
+
+pub fn start_first_folio() -> Player {
+  tab = open_game()
+  tab.click("Take up the pen")
+  wait(2s)
+  Player { tab, course: Course(folios[0]) }
+}
+
+fn canvas_size(tab: BrowserTab) -> Vector {
+  box = tab.bounding_box(css("canvas"))
+  Vector { x: box.width, y: box.height }
+}
+
+// The color of a place on the page, while the whole sheet is showing.
+pub fn color_on_sheet(tab: BrowserTab, course: Course, point: Vector) -> TestColor {
+  pixel = Camera.fitting(sheet_of(course.guide).grown(60.0), canvas_size(tab)).to_screen(point)
+  tab.color_at(css("canvas"), pixel.x, pixel.y)
+}
+
+pub fn Player.pixel_of(self, point: Vector) -> Vector {
+  Camera.following(@course.guide, @at, canvas_size(@tab)).to_screen(point)
+}
+
+pub fn Player.color_of(self, point: Vector) -> TestColor {
+  pixel = @pixel_of(point)
+  @tab.color_at(css("canvas"), pixel.x, pixel.y)
+}
+
+// The place that's this far to the right of a step.
+pub fn Player.beside(self, at: Int, distance: F64 = 0.0) -> Vector {
+  step = @course.guide.steps[at]
+  step.from + step.heading().quarter_turned() * distance
+}
+
+pub fn Player.point_at(self, point: Vector) {
+  pixel = @pixel_of(point)
+  @tab.point_at(css("canvas"), pixel.x, pixel.y)
+}
+
+pub fn Player.click_at(self, point: Vector) {
+  @point_at(point)
+  @tab.pointer_down()
+  @tab.pointer_up()
+}
+
+pub fn Player.take_up_pen(self) { @click_at(@beside(@at)) }
+
+// Leads the nib along the guide, 16 steps at a time, to a step on the same line.
+pub fn Player.trace_to(edit self, end: Int, pace: Duration = 200ms) {
+  while @at < end {
+    next = min(@at + 16, end)
+    @point_at(@course.guide.steps[next - 1].to)
+    wait(pace)
+    @at = next
+  }
+}
+
+pub fn Player.hold_key(self, key: Str, time: Duration) {
+  @tab.key_down(key)
+  wait(time)
+  @tab.key_up(key)
+}
