@@ -1,6 +1,7 @@
 // The state of the game: which page is on the desk, and how the race over it is going.
 import ./course { Course }
 import ./folios { Folio, folios }
+import ./lookout { Advice, advise }
 import ./run { Event, Run }
 import ./vector { Vector }
 
@@ -11,6 +12,7 @@ pub type Screen = choosing | racing | admiring
 
 pub var course = Course(folios[folios.size - 1])
 pub var run = Run()
+pub var advice = Advice.begin_line
 var has_begun = false
 pub var demonstration_time = 0.0
 
@@ -36,5 +38,7 @@ pub fn advance(time: F64, aim: Vector?, twist: F64) -> List<Event> {
   }
 
   @run.twist(twist)
-  @run.advance(@course, aim, time)
+  events = @run.advance(@course, aim, time)
+  @advice = advise(@course, @run, aim)
+  events
 }

@@ -15,6 +15,11 @@ pub fn Gate.admits(self, stroke: Stroke) -> Bool {
   }
 }
 
+// The angle at which the nib suits the gate best.
+pub fn Gate.ideal_angle(self, guide: Guide) -> F64 {
+  guide.steps[@at].heading().angle() + (if @demand == :thick { 90.0 } else { 0.0 })
+}
+
 // A gate needs this many steps of fairly straight guide on each side.
 const approach = 9
 
@@ -47,8 +52,9 @@ fn clearance(guide: Guide, at: Int) -> F64 {
   line = guide.line_at(at)
   var nearest = 64.0
   for other in line.first..line.end by 3 {
-    if (other - at).abs() < 28 { continue }
-    nearest = min(nearest, guide.steps[at].from.distance_to(guide.steps[other].from))
+    apart = guide.steps[at].from.distance_to(guide.steps[other].from)
+    has_turned_back = apart < 0.6 * step_length * F64((other - at).abs())
+    if has_turned_back { nearest = min(nearest, apart) }
   }
 
   nearest

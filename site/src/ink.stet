@@ -108,4 +108,5 @@ pub fn Ink.take_back(edit self) -> Bool {
   true
 }
 
+pub fn Ink.is_low(self) -> Bool { @in_nib < 2 * specks_per_drop }
 pub fn Ink.smears(self) -> Int { @marks.count(mark => mark.is_smeared) }

@@ -4,11 +4,13 @@ import ./camera { Camera }
 import ./controls
 import ./game
 import ./paint/brush { Brush, look_through }
+import ./paint/cues { Flash, flash_time, paint_cue, paint_flash }
 import ./paint/scene { paint_demonstration, paint_race }
 import ./paint/sheet { sheet_of }
 import ./vector { Vector }
 
 var camera = Camera {}
+var flashes: List<Flash> = []
 
 fn animate(canvas: HTMLCanvasElement) {
   brush = canvas.get_context("2d") else return
@@ -20,9 +22,17 @@ fn animate(canvas: HTMLCanvasElement) {
     // A hidden tab gets no frames, so a long gap counts as a short one.
     time = min(now - last_frame, 100.0)
     last_frame = now
-    _ = game.advance(time, controls.aim(@camera), controls.take_twist(time))
+    play(time)
     @camera = @camera.eased(wanted_camera(fit_pixels(canvas)), time)
-    paint(brush)
+    paint(brush, now)
+  }
+}
+
+fn play(time: F64) {
+  for edit flash in @flashes { flash.age += time }
+  @flashes.retain(flash => flash.age < flash_time)
+  for happening in game.advance(time, controls.aim(@camera), controls.take_twist(time)) {
+    @flashes.push(Flash { event: happening, place: game.run.nib(game.course) })
   }
 }
 
@@ -34,7 +44,7 @@ fn wanted_camera(size: Vector) -> Camera {
   Camera.fitting(sheet_of(game.course.guide).grown(60.0), size)
 }
 
-fn paint(brush: Brush) {
+fn paint(brush: Brush, now: F64) {
   brush.reset_transform()
   brush.clear_rect(0, 0, brush.canvas.width, brush.canvas.height)
   look_through(brush, @camera, window.device_pixel_ratio)
@@ -43,6 +53,11 @@ fn paint(brush: Brush) {
     paint_demonstration(brush, game.course, game.demonstration_time.to_int_clamped(), in_view)
   } else {
     paint_race(brush, game.course, game.run, in_view)
+  }
+
+  if game.screen == :racing {
+    for flash in @flashes { paint_flash(brush, flash) }
+    paint_cue(brush, game.advice, game.run.nib(game.course), now)
   }
 }
 

@@ -37,8 +37,8 @@ pub fn Trial.new(guide: Guide, gates: [Gate], pace: Int) -> Trial {
 // The pen keeps as close to the italic angle as the next gate comfortably allows.
 fn wanted_angle(guide: Guide, gates: [Gate], at: Int) -> F64 {
   gate = gates.first_where(it => at <= it.at <= at + foresight) else return italic_angle
-  edgewise = guide.steps[gate.at].heading().angle()
-  (ideal, leeway) = if gate.demand == :thick { (edgewise + 90.0, 22.0) } else { (edgewise, 12.0) }
+  ideal = gate.ideal_angle(guide)
+  leeway = if gate.demand == :thick { 22.0 } else { 12.0 }
   ideal + turn_between(ideal, italic_angle).clamp(-leeway, leeway)
 }
 

@@ -9,6 +9,7 @@ pub const gold = "#c8962e"
 pub const dark_gold = "#86601a"
 pub const vermilion = "#c23d22"
 pub const lapis = "#2748a8"
+pub const wet_blue = "#265ce2"
 pub const verdigris = "#1f8a6d"
 
 pub type Brush = CanvasRenderingContext2D
@@ -57,4 +58,15 @@ pub fn ring(brush: Brush, center: Vector, radius: F64, share: F64, width: F64, c
   brush.begin_path()
   brush.arc(center.x, center.y, radius, -tau / 4.0, tau * (share - 0.25))
   outline(brush, width, color)
+}
+
+// A few words on a colored tag.
+pub fn label(brush: Brush, words: Str, center: Vector, color: Str) {
+  brush.font = "italic 20px Palatino, Georgia, serif"
+  brush.text_align = :center
+  brush.text_baseline = :middle
+  half = Vector { x: brush.measure_text(words).width / 2.0 - 2.0 }
+  line(brush, center - half, center + half, 28.0, color)
+  brush.fill_style = "#fffaf0"
+  brush.fill_text(words, center.x, center.y)
 }

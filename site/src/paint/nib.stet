@@ -1,6 +1,6 @@
 // The pen, seen from above.
 import browser
-import ../ink { nib_capacity, specks_per_drop }
+import ../ink { Ink, nib_capacity }
 import ../stroke { nib_width }
 import ../vector { Vector }
 import ./brush { Brush, dark_gold, disc, lapis, line, outline, placed, ring, vermilion }
@@ -41,8 +41,8 @@ fn paint_holder(brush: Brush) {
 }
 
 // A ring round the nib shows its ink, since that's where the player is looking.
-pub fn paint_ink_ring(brush: Brush, place: Vector, in_nib: Int) {
-  color = if in_nib < 2 * specks_per_drop { vermilion } else { lapis }
+pub fn paint_ink_ring(brush: Brush, place: Vector, ink: Ink) {
+  color = if ink.is_low() { vermilion } else { lapis }
   ring(brush, place, 31.0, 1.0, 4.0, "rgb(39 72 168 / 0.14)")
-  ring(brush, place, 31.0, F64(in_nib) / F64(nib_capacity), 4.0, color)
+  ring(brush, place, 31.0, F64(ink.in_nib) / F64(nib_capacity), 4.0, color)
 }

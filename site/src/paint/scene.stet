@@ -6,6 +6,7 @@ import ../guide { Guide }
 import ../ink { Mark }
 import ../run { Run }
 import ./brush { Brush }
+import ./markers { paint_markers, paint_trial_pen, paint_wet_warning }
 import ./nib { paint_ink_ring, paint_nib }
 import ./sheet { paint_sheet }
 import ./track { paint_guide, paint_way_on }
@@ -28,7 +29,10 @@ pub fn paint_demonstration(brush: Brush, course: Course, now: Int, in_view: Boun
 pub fn paint_race(brush: Brush, course: Course, run: Run, in_view: Bounds) {
   paint_page(brush, course.guide, run.pen.ink.marks, run.now, in_view)
   if run.phase == :finished { return }
-  paint_way_on(brush, course.guide, run.pen.at())
-  paint_ink_ring(brush, run.nib(course), run.pen.ink.in_nib)
+  paint_markers(brush, course, run)
+  paint_trial_pen(brush, course, run)
+  paint_wet_warning(brush, course, run)
+  paint_ink_ring(brush, run.nib(course), run.pen.ink)
   paint_nib(brush, run.nib(course), run.pen.angle)
+  paint_way_on(brush, course.guide, run.pen.at())
 }

@@ -1,0 +1,70 @@
+// Looks ahead of the nib, so that the page can warn of what's coming.
+import ./course { Course }
+import ./gates { Demand, Gate }
+import ./pen { Pen }
+import ./run { Run }
+import ./stroke { turn_between }
+import ./vector { Vector }
+
+const sight = 60
+
+// `wait` is how many milliseconds it has left to dry.
+pub data WetCrossing { at: Int, place: Vector, wait: Int }
+
+// The first wet ink that the pen will cross if it holds its line.
+pub fn wet_crossing(course: Course, run: Run) -> WetCrossing? {
+  for at in run.pen.at()..min(run.pen.at() + sight, course.length()) {
+    stroke = run.pen.stroke_along(course.guide.steps[at], at)
+    if run.pen.ink.wet_until(stroke, run.now) is some(dry_at) {
+      return WetCrossing { at, place: stroke.to, wait: dry_at - run.now }
+    }
+  }
+
+  none
+}
+
+pub fn is_open(course: Course, gate: Gate, pen: Pen) -> Bool {
+  gate.admits(pen.stroke_along(course.guide.steps[gate.at], gate.at))
+}
+
+// The one thing that the player most needs to be told.
+pub type Advice =
+  | begin_line
+  | try_again
+  | resume
+  | ran_dry
+  | skidding
+  | twist(demand: Demand, is_clockwise: Bool)
+  | come_back
+  | mind_wet_ink
+  | save_ink
+  | follow
+
+pub fn advise(course: Course, run: Run, aim: Vector?) -> Advice {
+  match run.phase {
+    :lifted if run.pen.at() == course.guide.line_at(run.pen.at()).first => :begin_line
+    :lifted => :try_again
+    :paused => :resume
+    :dry(_) => :ran_dry
+    :finished => :follow
+    :writing => advise_writer(course, run, aim)
+  }
+}
+
+fn advise_writer(course: Course, run: Run, aim: Vector?) -> Advice {
+  if run.pen.skid > 0 { return :skidding }
+
+  // A gate that's beyond some wet ink can wait its turn.
+  crossing = wet_crossing(course, run)
+  horizon = crossing?.at else (run.pen.at() + sight)
+  if twist_for_gate(course, run.pen, horizon) is some(advice) { return advice }
+  if aim is not none and run.pull(course, aim) is none { return :come_back }
+  if crossing is not none { return :mind_wet_ink }
+  if run.pen.ink.is_low() { :save_ink } else { :follow }
+}
+
+fn twist_for_gate(course: Course, pen: Pen, horizon: Int) -> Advice? {
+  gate = try course.next_gate(pen.at())
+  if gate.at > horizon or is_open(course, gate, pen) { return none }
+  Advice.twist(gate.demand, turn_between(pen.angle, gate.ideal_angle(course.guide)) < 0.0)
+}
