@@ -24,3 +24,66 @@
 
 canvas { grid-area: stage; width: 100%; height: 100% }
 .racing canvas { cursor: crosshair; touch-action: none }
+
+/* The bars of a race. Their heights are fixed, so that the page never jumps under the pen. */
+
+.top-bar {
+  grid-area: top;
+  display: grid;
+  grid-template: "ink figures tools" 4.2rem / 1fr auto 1fr;
+  align-items: center;
+  padding-inline: 1.1rem;
+  border-bottom: 2px solid #86601a;
+  background: #21150f;
+}
+
+.ink { grid-area: ink }
+.tools { grid-area: tools; display: flex; justify-content: end }
+.ink-sum { margin: 0; color: #cdb993; font-size: 0.85rem; white-space: nowrap }
+.ink-sum, .figures { font-variant-numeric: lining-nums tabular-nums }
+
+.drops { display: flex; gap: 4px; margin-bottom: 3px }
+
+.drops > span {
+  display: flex;
+  align-items: end;
+  width: 16px;
+  height: 23px;
+  background: #4d3a2c;
+  clip-path: path("M8 0C10 6 16 10 16 15A8 8 0 0 1 0 15C0 10 6 6 8 0Z");
+}
+
+.drops span span { width: 100%; background: #6f9bff }
+
+.top-bar .figures { grid-area: figures; grid-template-columns: 6rem 10rem 6rem; text-align: center }
+.figures { display: grid; margin: 0 }
+.figures dt { color: #cdb993; font-size: 0.8rem; font-style: italic; font-weight: normal }
+.figures dd { margin: 0; font-size: 1.35rem; line-height: 1.2; white-space: nowrap }
+
+.bottom-bar {
+  grid-area: bottom;
+  display: grid;
+  grid-template: 3.8rem / auto minmax(0, 36rem) auto;
+  justify-content: center;
+  align-items: center;
+  gap: 0.6rem;
+  padding-inline: 0.6rem;
+  border-top: 2px solid #86601a;
+  background: #21150f;
+}
+
+.bottom-bar p { margin: 0; font-size: 1.1rem; line-height: 1.2; text-align: center }
+.bottom-bar button { width: 4.6rem; height: 74%; touch-action: none }
+
+@media (pointer: coarse) {
+  .bottom-bar kbd { display: none }
+}
+
+@media (max-width: 800px) {
+  .top-bar { grid-template: "ink tools" 3.5rem "figures figures" 2.7rem / minmax(0, 1fr) auto; padding-inline: 0.6rem }
+  .top-bar .figures { grid-template-columns: 1fr 1.6fr 1fr }
+  .top-bar .figures dd { font-size: 1.05rem }
+  .top-bar .ink-sum { font-size: 0.72rem }
+  .bottom-bar { grid-template-rows: 4.8rem }
+  .bottom-bar p { font-size: 0.9rem }
+}

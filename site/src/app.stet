@@ -1,6 +1,7 @@
 import ./controls
 import ./folios { folios }
 import ./game
+import ./race_bars { BottomBar, TopBar }
 import ./stage { Stage }
 
 view Page() {
@@ -13,6 +14,9 @@ view Page() {
       <section class="panel">
         <button class="primary" on.click={game.begin(folios[0])}>"Take up the pen"</button>
       </section>
+    } else {
+      <TopBar><button on.click={game.begin(game.course.folio)}>"Start over"</button></TopBar>
+      <BottomBar/>
     }
     <Stage/>
   </main>

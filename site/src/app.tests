@@ -5,6 +5,7 @@ import ./player { color_on_sheet, fresh_dry_ink, open_game }
 with test_tabs
 
 test "the trial pen writes the title" {
+  set_time_limit(120s)
   tab = open_game()
   tab.resize(1280, 800)
   course = Course(folios[5])

@@ -34,6 +34,8 @@ var wheel_turn = 0.0
 pub fn hold(control: Control) { @held.add(control) }
 pub fn release(control: Control) { @held.swap_remove(control) }
 
+pub fn nudge(control: Control) { @wheel_turn += if control == :clockwise { -15.0 } else { 15.0 } }
+
 pub fn press_key(event: KeyEvent) {
   if game.screen != :racing or event.ctrl or event.meta or event.alt { return }
   control = control_of(event.code) else return
@@ -88,6 +90,13 @@ task rest_when_away {
     @held = Set<Control>()
     game.pause()
   }
+}
+
+// Nor is the release of a button that went away with the race while it was held.
+task let_go_between_races {
+  restart on game.screen
+
+  @held = Set<Control>()
 }
 
 // Where on the page the player is steering to.

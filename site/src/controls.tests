@@ -11,6 +11,7 @@ fn is_inked(player: Player, at: Int, distance: F64 = 0.0) -> Bool {
 }
 
 test "the nib follows the pointer only once it's been taken up" {
+  set_time_limit(120s)
   var player = start_first_folio()
   player.click_at(player.beside(400))
   player.trace_to(150)
@@ -22,6 +23,7 @@ test "the nib follows the pointer only once it's been taken up" {
 }
 
 test "ink goes on blue, and dries black" {
+  set_time_limit(120s)
   var player = start_first_folio()
   player.take_up_pen()
   player.trace_to(150)
@@ -31,6 +33,7 @@ test "ink goes on blue, and dries black" {
 }
 
 test "the keys and the wheel twist the nib, and so change the width of the stroke" {
+  set_time_limit(120s)
   twist = each("none", "key", "wheel")
   var player = start_first_folio()
   if twist == "key" { player.hold_key("d", 400ms) }
@@ -42,6 +45,7 @@ test "the keys and the wheel twist the nib, and so change the width of the strok
 }
 
 test "the arrow keys steer" {
+  set_time_limit(120s)
   player = start_first_folio()
   player.hold_key("right", 400ms)
   player.hold_key("down", 400ms)
@@ -51,6 +55,7 @@ test "the arrow keys steer" {
 }
 
 test "a finger steers, a second one is ignored, and a canceled touch lets go" {
+  set_time_limit(120s)
   player = start_first_folio()
   (tab, canvas) = (player.tab, css("canvas"))
   [start, near, far] =

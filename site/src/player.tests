@@ -81,3 +81,7 @@ pub fn Player.hold_key(self, key: Str, time: Duration) {
   wait(time)
   @tab.key_up(key)
 }
+
+pub fn Player.advice(self) -> Text { @tab.texts(css(".bottom-bar p")).join("") }
+pub fn Player.ink_sum(self) -> Text { @tab.texts(css(".ink-sum")).join("") }
+pub fn Player.figures(self) -> List<Text> { @tab.texts(css(".figures dd")) }

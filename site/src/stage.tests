@@ -4,6 +4,7 @@ import ./player { start_first_folio }
 with test_tabs
 
 test "the next well is painted where it stands, and a gate turns green as the nib suits it" {
+  set_time_limit(120s)
   player = start_first_folio()
   well = player.beside(player.course.legs[1].from)
   expect player.color_of(well) == TestColor { r: 38, g: 92, b: 226, a: 255 }

@@ -1,0 +1,78 @@
+import test_tabs { css, wait }
+import ./player { Player, start_first_folio }
+
+with test_tabs
+
+// Works out by trigonometry the specks that a nib held at 40° uses.
+fn specks_up_to(player: Player, end: Int) -> F64 {
+  player.course.guide.steps[..end].sum(step => {
+    direction = (step.from.y - step.to.y).atan2(step.to.x - step.from.x)
+    3.0 * (2.0 + 22.0 * (direction - 0.6981).sin().abs())
+  })
+}
+
+test "the sum of the ink follows the stroke, and a well adds whole drops" {
+  set_time_limit(120s)
+  var player = start_first_folio()
+  expect player.ink_sum() == "10.0 in the nib + 0.0 on the page = 10 drops"
+  player.take_up_pen()
+  player.trace_to(200)
+  wait(500ms)
+  expect 9000.0 < specks_up_to(player, 200) < 9200.0
+  expect player.ink_sum() == "5.4 in the nib + 4.6 on the page = 10 drops"
+  expect player.tab.count(css(".drops [style='height: 100%;']")) == 5
+
+  // The well is at step 223, by when 5.3 drops have gone.
+  player.trace_to(238)
+  wait(500ms)
+  expect 11_200.0 < specks_up_to(player, 238) < 11_400.0
+  expect player.ink_sum() == "9.3 in the nib + 5.7 on the page = 15 drops"
+}
+
+test "the clock starts with the pen, and is compared with the trial's at the same place" {
+  set_time_limit(120s)
+  var player = start_first_folio()
+  expect player.figures() == ["0.0 s", "level", "0"]
+  player.take_up_pen()
+  wait(1s)
+  expect player.figures() == ["1.0 s", "1.0 s behind", "0"]
+
+  // The trial pen takes 14 ms over each of these 160 steps.
+  player.trace_to(160)
+  wait(500ms)
+  expect player.figures() == ["3.5 s", "1.2 s behind", "0"]
+}
+
+test "crossing the first loop smears unless the player waits as they're told" {
+  set_time_limit(120s)
+  waits = each(false, true)
+  var player = start_first_folio()
+  player.take_up_pen()
+  player.trace_to(296)
+  expect player.advice() == "Blue ink is wet. Let it dry before you cross it."
+  if waits { wait(2500ms) }
+  player.trace_to(328)
+  expect player.figures()[2] == (if waits { "0" } else { "1" })
+  expect (player.advice() == "That ink was still wet!") == not waits
+}
+
+test "a shut gate holds the nib until a twist button has been held long enough" {
+  set_time_limit(120s)
+  var player = start_first_folio()
+  player.take_up_pen()
+  player.trace_to(296)
+  wait(2500ms)
+  player.trace_to(player.course.gates[0].at + 30)
+  at_gate = player.ink_sum()
+  wait(500ms)
+  expect player.ink_sum() == at_gate
+  expect player.advice() == "This gate wants a thick stroke. Twist the nib across the line."
+
+  player.tab.hover("Twist clockwise")
+  player.tab.pointer_down()
+  wait(400ms)
+  player.tab.pointer_up()
+  wait(500ms)
+  player.trace_to(player.at + 1)
+  expect player.advice() == "Follow the red line to the next well." and player.ink_sum() != at_gate
+}
