@@ -87,3 +87,78 @@ canvas { grid-area: stage; width: 100%; height: 100% }
   .bottom-bar { grid-template-rows: 4.8rem }
   .bottom-bar p { font-size: 0.9rem }
 }
+
+/* The panel beside the page. */
+
+.panel {
+  grid-area: panel;
+  display: grid;
+  grid-template-columns: minmax(0, 1fr);
+  align-content: safe center;
+  gap: 0.9rem;
+  padding: 1.2rem 1rem 1.2rem 2.4rem;
+  overflow-y: auto;
+}
+
+.panel h1 { color: #ecc468; font-size: 2.4rem; font-style: italic; font-weight: normal; line-height: 1.05 }
+.panel :is(h1, p, ol, ul) { margin: 0; padding: 0; list-style: none }
+.panel > .primary { min-height: 2.8rem; font-size: 1.15rem }
+.choices { display: flex; gap: 0.5rem }
+.choices > :not(.icon) { flex: 1 }
+
+.folios button {
+  display: grid;
+  grid-template-columns: 1.6rem 1fr auto repeat(3, auto);
+  align-items: center;
+  gap: 0.25rem;
+  width: 100%;
+  padding: 0.45rem 0.3rem;
+  border-bottom: 1px solid #ffffff1a;
+  text-align: left;
+}
+
+.folios button:hover { background: #ffffff12 }
+.folios small { margin-right: 0.2rem; color: #cdb993; white-space: nowrap }
+.numeral { color: #ecc468 }
+
+.seal {
+  display: grid;
+  place-items: center;
+  width: 1.7em;
+  height: 1.7em;
+  border: 1px dashed #7d6650;
+  border-radius: 50% 46% 52% 47%;
+  color: #7d6650;
+  font-size: 0.72rem;
+}
+
+.seal svg { width: 1em; height: 1em }
+
+.seal.won {
+  border: none;
+  background: radial-gradient(circle at 35% 30%, #dc5236, #8f2113);
+  box-shadow: inset 0 0 0 0.12em #a52b19, inset 0 0 0 0.16em #e9765c80, 0 2px 4px #0007;
+  color: #ffe2c4;
+}
+
+.results .figures { grid-template-columns: repeat(4, auto); justify-content: space-between }
+.results .seals { display: grid; grid-template-columns: repeat(3, 1fr); margin-block: 0.8rem }
+.seals li { display: grid; justify-items: center; margin: 0; color: #a89275; text-align: center }
+.seals li.earned { color: inherit }
+.seals .seal { margin-bottom: 0.4rem; font-size: 2.1rem }
+
+@media (prefers-reduced-motion: no-preference) {
+  .seals .won { animation: stamp 0.3s 0.4s ease-in backwards }
+  .seals li:nth-child(2) .won { animation-delay: 0.7s }
+  .seals li:nth-child(3) .won { animation-delay: 1s }
+}
+
+@keyframes stamp {
+  from { opacity: 0; transform: scale(2) rotate(-20deg) }
+}
+
+@media (max-width: 800px) {
+  .desk:not(.racing) { grid-template: "stage" min(90vw, 44dvh) "panel" 1fr / minmax(0, 1fr); height: auto; min-height: 100dvh }
+  .panel { align-content: start; padding: 0.6rem 1rem 1.5rem }
+  .panel h1 { font-size: 1.9rem }
+}

@@ -1,6 +1,6 @@
 import ./controls
-import ./folios { folios }
 import ./game
+import ./panels { Contents, Results }
 import ./race_bars { BottomBar, TopBar }
 import ./stage { Stage }
 
@@ -10,13 +10,13 @@ view Page() {
     on.keydown={controls.press_key(event)}
     on.keyup={controls.release_key(event)}
   >
-    if game.screen != :racing {
-      <section class="panel">
-        <button class="primary" on.click={game.begin(folios[0])}>"Take up the pen"</button>
-      </section>
-    } else {
-      <TopBar><button on.click={game.begin(game.course.folio)}>"Start over"</button></TopBar>
-      <BottomBar/>
+    match game.screen {
+      :choosing => <Contents/>
+      :admiring => <Results/>
+      :racing => {
+        <TopBar><button on.click={game.start_over()}>"Start over"</button></TopBar>
+        <BottomBar/>
+      }
     }
     <Stage/>
   </main>

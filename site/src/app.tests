@@ -1,5 +1,6 @@
 import test_tabs { wait }
 import ./course { Course }
+import ./folios { folios }
 import ./player { color_on_sheet, fresh_dry_ink, open_game }
 
 with test_tabs

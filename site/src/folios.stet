@@ -40,3 +40,5 @@ pub const folios: List<Folio> = [
   folio("V", "words fly/writing/remains", 15, 8, 320, [:thick, :thick, :thin]),
   folio("VI", "before/the nib/runs dry", 5, 7, 280, [:thick, :thick, :thin]),
 ]
+
+pub fn Folio.next(self) -> Folio? { folios.get(try folios.find(self) + 1) }

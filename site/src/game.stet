@@ -1,16 +1,20 @@
 // The state of the game: which page is on the desk, and how the race over it is going.
+import storage
 import ./course { Course }
 import ./folios { Folio, folios }
 import ./lookout { Advice, advise }
+import ./records { Records, score_of }
 import ./run { Event, Run }
 import ./vector { Vector }
 
 // Until a race begins, the trial pen writes the title at this many times its real speed.
 const demonstration_speed = 6.0
 
+const title_page = folios[folios.size - 1]
+
 pub type Screen = choosing | racing | admiring
 
-pub var course = Course(folios[folios.size - 1])
+pub var course = Course(title_page)
 pub var run = Run()
 pub var advice = Advice.begin_line
 var has_begun = false
@@ -22,10 +26,27 @@ pub live screen = match @run.phase {
   else => Screen.racing
 }
 
-pub fn begin(folio: Folio) {
+live saved = storage.slot("records", Records {})
+pub live records = @saved.value
+pub live next_unwritten = folios.first_where(folio => not @records.best.has(folio.numeral)) else title_page
+
+fn lay_out(folio: Folio) {
   if folio != @course.folio { @course = Course(folio) }
   @run = Run()
+  @advice = :begin_line
+}
+
+pub fn begin(folio: Folio) {
+  lay_out(folio)
   @has_begun = true
+}
+
+pub fn start_over() { begin(copy @course.folio) }
+
+pub fn leave() {
+  lay_out(title_page)
+  @has_begun = false
+  @demonstration_time = 0.0
 }
 
 pub fn take_up_pen() { @run.take_up_pen() }
@@ -40,5 +61,11 @@ pub fn advance(time: F64, aim: Vector?, twist: F64) -> List<Event> {
   @run.twist(twist)
   events = @run.advance(@course, aim, time)
   @advice = advise(@course, @run, aim)
+  if events.has(:finished) { save_score() }
   events
+}
+
+fn save_score() {
+  (numeral, score) = (@course.folio.numeral, score_of(@course, @run))
+  @saved.change(it => it.add(numeral, score))
 }

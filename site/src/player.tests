@@ -85,3 +85,36 @@ pub fn Player.hold_key(self, key: Str, time: Duration) {
 pub fn Player.advice(self) -> Text { @tab.texts(css(".bottom-bar p")).join("") }
 pub fn Player.ink_sum(self) -> Text { @tab.texts(css(".ink-sum")).join("") }
 pub fn Player.figures(self) -> List<Text> { @tab.texts(css(".figures dd")) }
+
+// Writes up to a step on the same line, doing as the page advises. The nib is put back to its
+// first angle after each gate.
+pub fn Player.write_to(edit self, end: Int) {
+  while @at < end {
+    stop = min(@at + 32, end)
+    @trace_to(stop, pace: 100ms)
+    if @advice().starts_with("Follow") { continue }
+    while @advice().starts_with("Blue ink") { wait(300ms) }
+    if @course.gates.any(gate => stop - 32 <= gate.at < stop) { @twist_through_gate() }
+  }
+
+  wait(1s)
+}
+
+fn Player.twist_through_gate(self) {
+  var turns = 0
+  while @advice().starts_with("This gate") {
+    @hold_key("d", 100ms)
+    turns += 1
+  }
+
+  wait(600ms)
+  @hold_key("a", 100ms * turns)
+}
+
+pub fn Player.write_page(edit self) {
+  for line in copy @course.guide.lines {
+    @take_up_pen()
+    @write_to(line.end)
+    wait(1s)
+  }
+}

@@ -1,0 +1,85 @@
+// The panel beside the page, before a race and after it.
+import icons { Icon }
+import ./figures { seconds }
+import ./folios { Folio, folios }
+import ./game
+import ./race_bars { Figure, InkSum }
+import ./records { Seal, score_of }
+
+pub view Contents() {
+  <section class="panel">
+    <h1>"Before the Nib Runs Dry"</h1>
+    <p>
+      "Race a broad pen from well to well on one dip of ink. "
+      "Twist it thick for the gates and thin to save ink, and don't cross a line that's still wet."
+    </p>
+    <button class="primary" autofocus on.click={game.begin(game.next_unwritten)}>
+      "Take up the pen"
+    </button>
+    <ol class="folios">
+      for folio in folios key folio.numeral { <li><FolioButton folio={folio}/></li> }
+    </ol>
+  </section>
+}
+
+view FolioButton(folio: Folio) {
+  live best = game.records.best.get(folio.numeral)
+
+  <button class="plain" on.click={game.begin(folio)}>
+    <span class="numeral">"{folio.numeral} "</span>
+    <i>"{folio.title()} "</i>
+    <small>
+      if @best is some(best) { {seconds(best.time)} }
+    </small>
+    for seal in Seal.all {
+      <WaxSeal seal={seal} is_won={@best?.seals.has(seal) else false}/>
+    }
+  </button>
+}
+
+view WaxSeal(seal: Seal, is_won: Bool) {
+  <span
+    class="seal"
+    class.won={is_won}
+    role="img"
+    aria-label="{seal.title}, {if is_won { "won" } else { "not won" }}"
+  >
+    match seal {
+      :swift => <Icon name={icons.feather}/>
+      :spotless => <Icon name={icons.sparkle}/>
+      :thrifty => <Icon name={icons.droplet}/>
+    }
+  </span>
+}
+
+pub view Results() {
+  live score = score_of(game.course, game.run)
+
+  <section class="panel results">
+    <h1>"The page is written"</h1>
+    <dl class="figures">
+      <Figure name="Your time" value={seconds(@score.time)}/>
+      <Figure name="The trial pen" value={seconds(game.course.trial.total_time())}/>
+      <Figure name="Smears" value="{game.run.pen.ink.smears()}"/>
+      <Figure name="Ran dry" value="{game.run.times_dry}"/>
+    </dl>
+    <InkSum/>
+    <ul class="seals">
+      for seal in Seal.all {
+        is_won = @score.seals.has(seal)
+        <li class.earned={is_won}>
+          <WaxSeal seal={seal} is_won={is_won}/>
+          <b>{seal.title}</b>
+          <small>{seal.feat}</small>
+        </li>
+      }
+    </ul>
+    if game.course.folio.next() is some(next) {
+      <button class="primary" autofocus on.click={game.begin(next)}>"Next: {next.title()}"</button>
+    }
+    <div class="choices">
+      <button on.click={game.start_over()}>"Write it again"</button>
+      <button on.click={game.leave()}>"All pages"</button>
+    </div>
+  </section>
+}

@@ -1,0 +1,47 @@
+import test_tabs { css, role }
+import ./player { color_on_sheet, open_game, start_first_folio }
+
+with test_tabs
+
+test "a finished page is scored, remembered and followed by the next" {
+  set_time_limit(5m)
+  var player = start_first_folio()
+  (tab, course) = (player.tab, copy player.course)
+  player.write_page()
+  [time, trial, smears, ran_dry] = player.figures() else panic("there are four figures")
+  expect (smears, ran_dry) == ("0", "0")
+  expect trial == "{(F64(course.trial.total_time() / 100) / 10.0).to_fixed(1)} s"
+  expect "22.0 s" < time < trial
+  expect tab.texts(css(".earned b")) == ["Swift", "Spotless", "Thrifty"]
+  expect course.gates.all(
+    gate => color_on_sheet(tab, course, course.guide.point_at(gate.at)).r < 110
+  )
+
+  tab.click("Next: oh my hand")
+  expect tab.is_visible(role(:img, "A page that reads: oh my hand"))
+  expect player.ink_sum() == "10.0 in the nib + 0.0 on the page = 10 drops"
+  tab.reload()
+  expect tab.texts(css(".folios li"))[..2] == ["I dip the quill {time}", "II oh my hand"]
+  expect tab.count(css(".seal.won")) == 3
+}
+
+test "the list shows what's been won, and the pen is taken up at the first unwritten page" {
+  set_time_limit(120s)
+  tab = open_game()
+  saved = `{"best":{"I":{"time":41250,"seals":["thrifty"]},"III":{"time":9000,"seals":[]}}}`
+  tab.store(:local, "records", saved)
+  expect tab.texts(css(".folios li"))[..3]
+    == ["I dip the quill 41.2 s", "II oh my hand", "III the ink is thin 9.0 s"]
+  expect tab.name_of(css(".seal.won")) == "Thrifty, won"
+  tab.click("Take up the pen")
+  expect tab.is_visible(role(:img, "A page that reads: oh my hand"))
+}
+
+test "records that can't be read don't stop the game" {
+  set_time_limit(120s)
+  tab = open_game()
+  tab.store(:local, "records", "a blot")
+  tab.reload()
+  tab.click(css(".folios button", showing: "festina lente"))
+  expect tab.is_visible(role(:img, "A page that reads: festina lente"))
+}
