@@ -162,3 +162,6 @@ canvas { grid-area: stage; width: 100%; height: 100% }
   .panel { align-content: start; padding: 0.6rem 1rem 1.5rem }
   .panel h1 { font-size: 1.9rem }
 }
+
+.help { width: min(38rem, 94vw) }
+.help b, dialog h2 { color: #ecc468 }

@@ -1,3 +1,5 @@
+import widgets/tooltips
+import ./commands { Help, RaceTools }
 import ./controls
 import ./game
 import ./panels { Contents, Results }
@@ -7,17 +9,22 @@ import ./stage { Stage }
 view Page() {
   <main
     class="dark desk {game.screen.name}"
-    on.keydown={controls.press_key(event)}
+    on.keydown={
+      controls.press_key(event)
+      commands.press_key(event)
+    }
     on.keyup={controls.release_key(event)}
   >
     match game.screen {
       :choosing => <Contents/>
       :admiring => <Results/>
       :racing => {
-        <TopBar><button on.click={game.start_over()}>"Start over"</button></TopBar>
+        <TopBar><RaceTools/></TopBar>
         <BottomBar/>
       }
     }
     <Stage/>
+    <Help/>
+    <tooltips.Tooltips/>
   </main>
 }

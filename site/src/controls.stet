@@ -34,7 +34,9 @@ var wheel_turn = 0.0
 pub fn hold(control: Control) { @held.add(control) }
 pub fn release(control: Control) { @held.swap_remove(control) }
 
-pub fn nudge(control: Control) { @wheel_turn += if control == :clockwise { -15.0 } else { 15.0 } }
+pub fn nudge(control: Control) {
+  @wheel_turn += if control == :clockwise { -15.0 } else { 15.0 }
+}
 
 pub fn press_key(event: KeyEvent) {
   if game.screen != :racing or event.ctrl or event.meta or event.alt { return }

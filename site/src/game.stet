@@ -28,7 +28,9 @@ pub live screen = match @run.phase {
 
 live saved = storage.slot("records", Records {})
 pub live records = @saved.value
-pub live next_unwritten = folios.first_where(folio => not @records.best.has(folio.numeral)) else title_page
+
+pub live next_unwritten =
+  folios.first_where(folio => not @records.best.has(folio.numeral)) else title_page
 
 fn lay_out(folio: Folio) {
   if folio != @course.folio { @course = Course(folio) }

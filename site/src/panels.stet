@@ -1,5 +1,6 @@
 // The panel beside the page, before a race and after it.
 import icons { Icon }
+import ./commands
 import ./figures { seconds }
 import ./folios { Folio, folios }
 import ./game
@@ -19,6 +20,9 @@ pub view Contents() {
     <ol class="folios">
       for folio in folios key folio.numeral { <li><FolioButton folio={folio}/></li> }
     </ol>
+    <div class="choices">
+      <button on.click={commands.show_help()}>"How to play"</button>
+    </div>
   </section>
 }
 

@@ -1,0 +1,46 @@
+import test_tabs { css, role, wait }
+import ./player { start_first_folio }
+
+with test_tabs
+
+test "a pause stops the clock, the nib and the drying, until the nib is taken up" {
+  set_time_limit(120s)
+  var player = start_first_folio()
+  player.take_up_pen()
+  player.trace_to(160)
+  player.tab.press("p")
+  paused = (player.figures(), player.ink_sum())
+  player.point_at(player.beside(180))
+  wait(3s)
+  expect player.advice() == "Paused. Take up the nib to go on."
+  expect (player.figures(), player.ink_sum()) == paused
+  expect player.color_of(player.beside(100)).b == 226
+  player.take_up_pen()
+  wait(1s)
+  expect player.figures()[0] == "3.0 s"
+}
+
+test "asking for help pauses the race" {
+  set_time_limit(120s)
+  player = start_first_folio()
+  player.take_up_pen()
+  player.tab.press("?")
+  expect player.tab.is_visible(role(:dialog, "How to play"))
+  wait(1s)
+  player.tab.click("Close")
+  expect player.figures()[0] == "0.0 s" and player.advice().starts_with("Paused")
+}
+
+test "starting over wipes the page, and leaving it half written records nothing" {
+  set_time_limit(120s)
+  var player = start_first_folio()
+  player.take_up_pen()
+  player.trace_to(160)
+  player.tab.press("r")
+  wait(100ms)
+  expect player.figures() == ["0.0 s", "level", "0"]
+  expect player.ink_sum() == "10.0 in the nib + 0.0 on the page = 10 drops"
+  expect player.color_of(player.beside(100)).r > 160
+  player.tab.click("All pages")
+  expect player.tab.texts(css(".folios li"))[0] == "I dip the quill"
+}
