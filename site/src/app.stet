@@ -1,3 +1,4 @@
+import widgets/toasts
 import widgets/tooltips
 import ./commands { Help, RaceTools }
 import ./controls
@@ -25,6 +26,7 @@ view Page() {
     }
     <Stage/>
     <Help/>
+    <toasts.ToastList/>
     <tooltips.Tooltips/>
   </main>
 }

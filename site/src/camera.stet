@@ -13,8 +13,8 @@ pub fn Camera.fitting(bounds: Bounds, size: Vector) -> Camera {
 
 // Close enough to write by. A line that's too long for the canvas slides under the pen.
 pub fn Camera.following(guide: Guide, at: Int, size: Vector) -> Camera {
-  scale = min(min(size.x / 560.0, size.y / 620.0), 1.25)
   line = guide.line_at(at).bounds
+  scale = min(min(size.x / 560.0, size.y / max(620.0, line.height() + 140.0)), 1.25)
   hidden = max(0.0, line.width() + 300.0 - size.x / scale)
   slide = (steady_x(guide, at) - line.center().x) / line.width() * hidden
   Camera { center: line.center() + Vector { x: slide }, scale, size }

@@ -6,7 +6,8 @@ test "a page is fitted to the tighter side of the canvas" {
 }
 
 test "the nib always has room around it, on any screen" {
-  guide = Guide(["mmmmmmmmmmmm", "i", "fly"])
+  // A line by itself is the tallest, since it has a flourish both above and below.
+  guide = if each(true, false) { Guide(["mmmmmmmmmmmm", "i", "fly"]) } else { Guide(["o i"]) }
   for (x, y) in [
     (320.0, 440.0), (390.0, 620.0), (800.0, 240.0), (1280.0, 660.0), (2560.0, 1300.0),
   ] {

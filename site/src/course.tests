@@ -1,5 +1,6 @@
-import ./folios { folios }
+import ./folios { folios, own_folio }
 import ./ink { Ink }
+import ./verse { verse_of }
 
 test "the trial passes every gate without a smear" {
   course = Course(folios[each(0..6)])
@@ -9,7 +10,19 @@ test "the trial passes every gate without a smear" {
 }
 
 test "the trial can be written again with only the ink from the wells" {
-  course = Course(folios[each(0..6)])
+  write_again(Course(folios[each(0..6)]))
+}
+
+type Key = u8 where it <= 27
+type Keys = List<Key> where it.size <= 14
+
+test "any words that fit make a page that can be finished" (keys: Keys) {
+  typed = keys.map(key => if key < 26 { key + 'a' } else { ' ' }).utf8_lossy()
+  lines = verse_of(typed) catch _ { return }
+  write_again(Course(own_folio(lines)))
+}
+
+fn write_again(course: Course) {
   var ink = Ink()
   for at, mark in course.trial.marks {
     if course.has_well(at) { ink.dip() }

@@ -63,7 +63,7 @@ pub fn advance(time: F64, aim: Vector?, twist: F64) -> List<Event> {
   @run.twist(twist)
   events = @run.advance(@course, aim, time)
   @advice = advise(@course, @run, aim)
-  if events.has(:finished) { save_score() }
+  if events.has(:finished) and not @course.folio.is_own() { save_score() }
   events
 }
 

@@ -4,10 +4,13 @@ import ./commands
 import ./figures { seconds }
 import ./folios { Folio, folios }
 import ./game
+import ./own_words { OwnWords }
 import ./race_bars { Figure, InkSum }
 import ./records { Seal, score_of }
 
 pub view Contents() {
+  var is_composing = false
+
   <section class="panel">
     <h1>"Before the Nib Runs Dry"</h1>
     <p>
@@ -21,8 +24,10 @@ pub view Contents() {
       for folio in folios key folio.numeral { <li><FolioButton folio={folio}/></li> }
     </ol>
     <div class="choices">
+      <button on.click={@is_composing = true}>"Your own words"</button>
       <button on.click={commands.show_help()}>"How to play"</button>
     </div>
+    if @is_composing { <OwnWords on.close={@is_composing = false}/> }
   </section>
 }
 
@@ -80,6 +85,11 @@ pub view Results() {
     </ul>
     if game.course.folio.next() is some(next) {
       <button class="primary" autofocus on.click={game.begin(next)}>"Next: {next.title()}"</button>
+    }
+    if game.course.folio.is_own() {
+      <button class="primary" autofocus on.click={own_words.copy_link(game.course.folio)}>
+        "Copy a link for a friend"
+      </button>
     }
     <div class="choices">
       <button on.click={game.start_over()}>"Write it again"</button>

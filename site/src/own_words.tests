@@ -1,0 +1,40 @@
+import test_tabs { css, role, wait }
+import ./course { Course }
+import ./player { Player, open_game }
+
+with test_tabs
+
+test "the form says what's wrong with the words, or how they'll be set" {
+  set_time_limit(120s)
+  tab = open_game()
+  (field, note) = ("What shall the page say?", css("dialog p"))
+  tab.click("Your own words")
+  expect tab.is_disabled("Rule the page")
+  tab.type(field, "incomprehensible")
+  tab.press("enter")
+  expect tab.texts(note) == ["A word can have up to 12 letters."]
+  tab.type(field, "Happy birthday, Zoë?")
+  expect tab.texts(note) == ["It will read: happy / birthday zoe"]
+  tab.click("Rule the page")
+  expect tab.is_visible(role(:img, "A page that reads: happy birthday zoe"))
+  tab.click("All pages")
+  expect tab.count(role(:dialog)) == 0
+}
+
+test "a link opens its page, which can be written and sent on, and leaves no record" {
+  set_time_limit(5m)
+  tab = open_game("/?words=O-i")
+  wait(2s)
+  var player = Player { tab, course: Course(own_folio(["o i"])) }
+  player.write_page()
+  tab.click("Copy a link for a friend")
+  expect tab.copied()?.ends_with("/?words=o-i") == true
+  expect tab.stored(:local, "records") is none
+}
+
+test "a link with no words that can be written leads to the list" {
+  set_time_limit(120s)
+  tab = open_game("/?words=123")
+  expect tab.is_visible("The words in that link can't be written.")
+  expect tab.is_visible("Take up the pen")
+}

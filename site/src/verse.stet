@@ -1,0 +1,47 @@
+// Turns whatever someone types into lines that the alphabet can write.
+import unicode
+
+pub const most_lines = 3
+pub const longest_line = 12
+
+pub type Problem = no_letters | long_word | too_many_words
+
+pub fn verse_of(typed: Str) -> List<Text> {
+  claim if succeeds { 1 <= result.size <= most_lines }
+  claim if succeeds {
+    every line in result { line.size <= longest_line }
+  }
+
+  letters = plain_letters(typed)
+  var lines = List<Text>()
+  for word in letters.words() {
+    if word.size > longest_line { fail Problem.long_word }
+    if lines.last() is some(line) and line.size + 1 + word.size <= longest_line {
+      lines[lines.size - 1].add(" {word}")
+    } else {
+      lines.push(word)
+    }
+  }
+
+  if lines.is_empty() { fail Problem.no_letters }
+  if lines.size > most_lines { fail Problem.too_many_words }
+  lines
+}
+
+// Letters lose their case and their accents. Spaces and hyphens part words, and the rest is
+// dropped.
+fn plain_letters(typed: Str) -> Text {
+  var letters = ""
+  for char in unicode.nfkd(unicode.fold_full(typed)).chars {
+    if char is 'a'..='z' { letters.push_char(char) }
+    if char.is_space() or char == '-' { letters.push(' ') }
+  }
+
+  letters
+}
+
+expect verse_of("  Café au LAIT, s'il vous plaît!") == ["cafe au lait", "sil vous", "plait"]
+expect verse_of("Anne-Marie Weiß") == ["anne marie", "weiss"]
+expect verse_of("2027 ?") fails Problem.no_letters
+expect verse_of("calligraphers") fails Problem.long_word
+expect verse_of("calligrapher calligrapher calligrapher a") fails Problem.too_many_words
