@@ -1,4 +1,4 @@
-import test_tabs { css, role, wait }
+import test_tabs { becomes_true, css, role, wait }
 import ./course { Course }
 import ./player { Player, open_game }
 
@@ -21,7 +21,7 @@ test "the form says what's wrong with the words, or how they'll be set" {
   expect tab.count(role(:dialog)) == 0
 }
 
-test "a link opens its page, which can be written and sent on, and leaves no record" {
+test "a link opens its page, which can be written, saved and sent on, and leaves no record" {
   set_time_limit(5m)
   tab = open_game("/?words=O-i")
   wait(2s)
@@ -30,6 +30,12 @@ test "a link opens its page, which can be written and sent on, and leaves no rec
   tab.click("Copy a link for a friend")
   expect tab.copied()?.ends_with("/?words=o-i") == true
   expect tab.stored(:local, "records") is none
+
+  tab.click("Save the page")
+  expect becomes_true(10s, () => tab.downloads().size == 1)
+  picture = tab.downloads()[0]
+  expect picture.name == "o-i.png" and picture.body[1..4] == "PNG".bytes
+  expect picture.body.be32(16) == 2400 and picture.body.size > 200_000
 }
 
 test "a link with no words that can be written leads to the list" {

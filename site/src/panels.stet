@@ -4,6 +4,7 @@ import ./commands
 import ./figures { seconds }
 import ./folios { Folio, folios }
 import ./game
+import ./keepsake
 import ./own_words { OwnWords }
 import ./race_bars { Figure, InkSum }
 import ./records { Seal, score_of }
@@ -91,6 +92,7 @@ pub view Results() {
         "Copy a link for a friend"
       </button>
     }
+    <button on.click={keepsake.save_picture()}><Icon name={icons.download}/>"Save the page"</button>
     <div class="choices">
       <button on.click={game.start_over()}>"Write it again"</button>
       <button on.click={game.leave()}>"All pages"</button>
