@@ -5,15 +5,18 @@ import ./controls
 import ./game
 import ./panels { Contents, Results }
 import ./race_bars { BottomBar, TopBar }
+import ./sound
 import ./stage { Stage }
 
 view Page() {
   <main
     class="dark desk {game.screen.name}"
     on.keydown={
+      sound.wake()
       controls.press_key(event)
       commands.press_key(event)
     }
+    on.pointerup={sound.wake()}
     on.keyup={controls.release_key(event)}
   >
     match game.screen {

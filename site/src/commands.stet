@@ -3,12 +3,14 @@ import icons { Icon }
 import widgets/dialog
 import widgets/shortcuts { Command }
 import ./game
+import ./sound
 
-type Action = pause | start_over | show_help
+type Action = pause | start_over | toggle_sound | show_help
 
 live commands = [
   Command { id: Action.pause, label: "Pause", keys: "p" },
   Command { id: Action.start_over, label: "Start over", keys: "r" },
+  Command { id: Action.toggle_sound, label: "Sound on or off", keys: "m" },
   Command { id: Action.show_help, label: "How to play", keys: "?" },
 ]
 
@@ -20,6 +22,7 @@ pub fn press_key(event: KeyEvent) {
   match action_asked {
     :pause => game.pause()
     :start_over => if game.screen != :choosing { game.start_over() }
+    :toggle_sound => sound.toggle()
     :show_help => show_help()
   }
 }
@@ -32,6 +35,9 @@ pub fn show_help() {
 pub view RaceTools() {
   <Tool label="Pause" on.press={game.pause()}><Icon name={icons.pause}/></Tool>
   <Tool label="Start over" on.press={game.start_over()}><Icon name={icons.undo_2}/></Tool>
+  <Tool label={if sound.is_muted { "Unmute" } else { "Mute" }} on.press={sound.toggle()}>
+    <Icon name={if sound.is_muted { icons.volume_x } else { icons.volume_2 }}/>
+  </Tool>
   <Tool label="All pages" on.press={game.leave()}><Icon name={icons.book_open}/></Tool>
 }
 

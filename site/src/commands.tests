@@ -44,3 +44,14 @@ test "starting over wipes the page, and leaving it half written records nothing"
   player.tab.click("All pages")
   expect player.tab.texts(css(".folios li"))[0] == "I dip the quill"
 }
+
+test "muting is remembered" {
+  set_time_limit(120s)
+  tab = start_first_folio().tab
+  tab.click("Mute")
+  tab.reload()
+  tab.click("Take up the pen")
+  expect tab.is_visible("Unmute")
+  tab.press("m")
+  expect tab.is_visible("Mute")
+}

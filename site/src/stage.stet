@@ -7,6 +7,7 @@ import ./paint/brush { Brush, look_through }
 import ./paint/cues { Flash, flash_time, paint_cue, paint_flash }
 import ./paint/scene { paint_demonstration, paint_race }
 import ./paint/sheet { sheet_of }
+import ./sound
 import ./vector { Vector }
 
 var camera = Camera {}
@@ -31,9 +32,13 @@ fn animate(canvas: HTMLCanvasElement) {
 fn play(time: F64) {
   for edit flash in @flashes { flash.age += time }
   @flashes.retain(flash => flash.age < flash_time)
+  written = game.run.pen.at()
   for happening in game.advance(time, controls.aim(@camera), controls.take_twist(time)) {
     @flashes.push(Flash { event: happening, place: game.run.nib(game.course) })
+    sound.announce(happening)
   }
+
+  if game.run.pen.ink.marks.get(written) is some(fresh) { sound.scratch(fresh.stroke.breadth()) }
 }
 
 fn wanted_camera(size: Vector) -> Camera {
