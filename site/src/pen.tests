@@ -49,3 +49,17 @@ test "stepping back leaves the nib where it was at the well, with the same ink" 
   while pen.step_back(steps) {}
   expect pen.ink == at_well.ink and pen.drift.distance_to(at_well.drift) < 0.001
 }
+
+// Counts the places where a page's guide crosses itself.
+fn crossings(word: Str) -> Int {
+  steps = Guide([Text(word)]).steps
+  strokes = List.filled_by(steps.size, at => Pen().stroke_along(steps[at], at))
+  strokes.count(late => strokes[..late.step].any(early => late.crosses(early)))
+}
+
+test "the loop of a letter is a crossing, and a stroke that doubles back isn't" {
+  in_flourishes = crossings("ii")
+  letters = "a b c d e f g h i j k l m n o p q r s t u v w x y z".words().list()
+  looped = letters.filter(letter => crossings("i{letter}i") > in_flourishes)
+  expect looped.join("") == "bdefghjklyz"
+}

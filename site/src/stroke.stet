@@ -4,8 +4,8 @@ import ./vector { Vector }
 pub const nib_width = 24.0
 pub const hairline = 2.0
 
-// Strokes that meet at less than about 27° run along each other, as the two halves of an i do.
-const least_crossing_sine = 0.45
+// Strokes that meet at less than about 19° run along each other, as the two halves of an i do.
+const least_crossing_sine = 0.33
 
 // Strokes that are fewer steps apart than this make a corner, even if it has a tiny loop in it.
 const least_crossing_gap = 16
