@@ -67,6 +67,16 @@ pub fn advance(time: F64, aim: Vector?, twist: F64) -> List<Event> {
   events
 }
 
+// Whether the page that's showing is finished and dry.
+pub fn is_at_rest() -> Bool {
+  match @screen {
+    :choosing =>
+      not @course.trial.marks.any(mark => mark.is_wet(@demonstration_time.to_int_clamped()))
+    :admiring => not @run.pen.ink.marks.any(mark => mark.is_wet(@run.now))
+    :racing => false
+  }
+}
+
 fn save_score() {
   (numeral, score) = (@course.folio.numeral, score_of(@course, @run))
   @saved.change(it => it.add(numeral, score))

@@ -17,6 +17,7 @@ fn animate(canvas: HTMLCanvasElement) {
   brush = canvas.get_context("2d") else return
   var last_frame = await Window.next_frame()
   @camera = wanted_camera(fit_pixels(canvas))
+  var painted: Still? = none
   loop {
     now = await Window.next_frame()
 
@@ -25,8 +26,19 @@ fn animate(canvas: HTMLCanvasElement) {
     last_frame = now
     play(time)
     @camera = @camera.eased(wanted_camera(fit_pixels(canvas)), time)
-    paint(brush, now)
+    still = still_at(now, canvas)
+    if still is none or still != painted { paint(brush, now) }
+    painted = still
   }
+}
+
+// All that the picture depends on while nothing's moving. To spare the battery, it's then painted
+// only once a second.
+data Still { camera: Camera, pixels_across: Int, second: F64 }
+
+fn still_at(now: F64, canvas: HTMLCanvasElement) -> Still? {
+  if not game.is_at_rest() { return none }
+  Still { camera: @camera, pixels_across: canvas.width, second: (now / 1000.0).floor() }
 }
 
 fn play(time: F64) {
