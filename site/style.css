@@ -83,6 +83,9 @@ canvas { grid-area: stage; width: 100%; height: 100% }
   .top-bar { grid-template: "ink tools" 3.5rem "figures figures" 2.7rem / minmax(0, 1fr) auto; padding-inline: 0.6rem }
   .top-bar .figures { grid-template-columns: 1fr 1.6fr 1fr }
   .top-bar .figures dd { font-size: 1.05rem }
+  .tools { align-self: start }
+  .tools button { width: 2rem; min-width: 0; height: 2.2rem; min-height: 0 }
+  .drops { gap: 0 }
   .top-bar .ink-sum { font-size: 0.72rem }
   .bottom-bar { grid-template-rows: 4.8rem }
   .bottom-bar p { font-size: 0.9rem }
@@ -144,6 +147,7 @@ canvas { grid-area: stage; width: 100%; height: 100% }
 .results .figures { grid-template-columns: repeat(4, auto); justify-content: space-between }
 .results .seals { display: grid; grid-template-columns: repeat(3, 1fr); margin-block: 0.8rem }
 .seals li { display: grid; justify-items: center; margin: 0; color: #a89275; text-align: center }
+.seals small { font-size: 0.78rem }
 .seals li.earned { color: inherit }
 .seals .seal { margin-bottom: 0.4rem; font-size: 2.1rem }
 
@@ -164,4 +168,5 @@ canvas { grid-area: stage; width: 100%; height: 100% }
 }
 
 .help { width: min(38rem, 94vw) }
+.help p { color: inherit }
 .help b, dialog h2 { color: #ecc468 }

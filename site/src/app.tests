@@ -1,4 +1,4 @@
-import test_tabs { wait }
+import test_tabs { css, open_blank_tab, wait }
 import ./course { Course }
 import ./folios { folios }
 import ./player { color_on_sheet, fresh_dry_ink, open_game }
@@ -15,4 +15,20 @@ test "the trial pen writes the title" {
   expect color_on_sheet(tab, course, course.guide.point_at(last_gate.at)).r > 160
   wait(7s)
   expect color_on_sheet(tab, course, course.guide.point_at(last_gate.at)) == fresh_dry_ink
+}
+
+test "the list and the race both fit a small phone" {
+  set_time_limit(120s)
+  tab = open_blank_tab()
+  tab.add_touch_screen()
+  tab.resize(320, 600)
+  tab.set_frame_rate(10)
+  tab.visit("/")
+  expect not tab.overflows_horizontally(css("html"))
+  tab.tap("Take up the pen")
+  expect not tab.overflows_horizontally(css("html"))
+  expect not tab.bounding_box(css(".drops > :last-child")).overlaps(tab.bounding_box("Pause"))
+  expect tab.bounding_box(css("canvas")).height > 400.0
+  twist = tab.bounding_box("Twist clockwise")
+  expect twist.y + twist.height <= 600.0
 }

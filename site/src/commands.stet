@@ -9,7 +9,7 @@ type Action = pause | start_over | toggle_sound | show_help
 
 live commands = [
   Command { id: Action.pause, label: "Pause", keys: "p" },
-  Command { id: Action.start_over, label: "Start over", keys: "r" },
+  Command { id: Action.start_over, label: "Start over", keys: "backspace" },
   Command { id: Action.toggle_sound, label: "Sound on or off", keys: "m" },
   Command { id: Action.show_help, label: "How to play", keys: "?" },
 ]

@@ -36,7 +36,7 @@ test "starting over wipes the page, and leaving it half written records nothing"
   var player = start_first_folio()
   player.take_up_pen()
   player.trace_to(160)
-  player.tab.press("r")
+  player.tab.press("backspace")
   wait(100ms)
   expect player.figures() == ["0.0 s", "level", "0"]
   expect player.ink_sum() == "10.0 in the nib + 0.0 on the page = 10 drops"
