@@ -32,3 +32,8 @@ test "the list and the race both fit a small phone" {
   twist = tab.bounding_box("Twist clockwise")
   expect twist.y + twist.height <= 600.0
 }
+
+test "nothing that's pressed at random breaks the page" {
+  set_time_limit(120s)
+  open_game().run_random_steps(30)
+}

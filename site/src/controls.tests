@@ -71,3 +71,16 @@ test "a finger steers, a second one is ignored, and a canceled touch lets go" {
   wait(1s)
   expect is_inked(player, sweep)
 }
+
+test "a twist key that's let go while the help is open doesn't stay held" {
+  set_time_limit(120s)
+  player = start_first_folio()
+  player.tab.key_down("d")
+  player.tab.press("?")
+  player.tab.key_up("d")
+  player.tab.click("Close")
+  gate = player.beside(player.course.gates[0].at + 1, distance: 12.0)
+  shut = player.color_of(gate)
+  wait(400ms)
+  expect player.color_of(gate) == shut
+}

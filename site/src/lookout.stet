@@ -42,8 +42,8 @@ pub type Advice =
 
 pub fn advise(course: Course, run: Run, aim: Vector?) -> Advice {
   match run.phase {
-    :lifted if run.pen.at() == course.guide.line_at(run.pen.at()).first => :begin_line
-    :lifted => :try_again
+    :lifted => :begin_line
+    :sent_back => :try_again
     :paused => :resume
     :dry(_) => :ran_dry
     :finished => :follow

@@ -1,5 +1,7 @@
-import test_tabs { css, wait }
-import ./player { Player, start_first_folio }
+import test_tabs { becomes_true, css, wait }
+import ./course { Course }
+import ./folios { folios }
+import ./player { Player, open_game, start_first_folio }
 
 with test_tabs
 
@@ -75,4 +77,23 @@ test "a shut gate holds the nib until a twist button has been held long enough" 
   wait(500ms)
   player.trace_to(player.at + 1)
   expect player.advice() == "Follow the red line to the next well." and player.ink_sum() != at_gate
+}
+
+test "a nib that runs dry gets its ink back at the well, but not its time" {
+  set_time_limit(120s)
+  tab = open_game()
+  tab.click(css(".folios button", showing: "before the nib"))
+  wait(2s)
+  var player = Player { tab, course: Course(folios[5]) }
+  player.hold_key("a", 300ms)
+  player.take_up_pen()
+  player.trace_to(272)
+  wait(3s)
+  expect player.advice().starts_with("The ink is low.")
+  player.trace_to(360, pace: 100ms)
+  expect becomes_true(1s, () => player.advice().starts_with("The nib has run dry"))
+  expect becomes_true(3s, () => player.advice().starts_with("Take up the nib again."))
+  expect player.ink_sum() == "10.0 in the nib + 0.0 on the page = 10 drops"
+  expect player.figures()[1] == "{player.figures()[0]} behind" and player.figures()[0] > "8.0 s"
+  expect player.color_of(player.beside(100)).r > 160
 }

@@ -13,8 +13,8 @@ const skid_speed = 0.012
 // How long a dry nib scratches at the page before its line is drawn back.
 const dry_time = 700
 
-// A pen that's `lifted` is waiting at the start of a line, or at the well that it went back to.
-pub type Phase = lifted | writing | paused | dry(since: Int) | finished
+// A pen that's `lifted` waits at the start of a line, and one that's `sent_back` at its last well.
+pub type Phase = lifted | writing | paused | dry(since: Int) | sent_back | finished
 
 // Something that the player should see or hear.
 pub type Event = dipped(drops: Int) | passed_gate | smeared | ran_dry | ended_line | finished
@@ -24,7 +24,7 @@ pub type Run {
   pub readonly phase: Phase = :lifted,
   // The time that ink dries by, which stops only for a pause.
   pub readonly now: Int = 0,
-  // The time of the race, which also stops while the pen is lifted.
+  // The time of the race, which also stops while the pen is waiting.
   pub readonly elapsed: Int = 0,
   pub readonly times_dry: Int = 0,
   part_tick: F64 = 0.0,
@@ -39,7 +39,7 @@ pub fn Run.new() -> Run {
 
 pub fn Run.nib(self, course: Course) -> Vector { course.guide.point_at(@pen.at()) + @pen.drift }
 
-pub fn Run.is_waiting(self) -> Bool { @phase == :lifted or @phase == :paused }
+pub fn Run.is_waiting(self) -> Bool { @phase is :lifted | :paused | :sent_back }
 
 pub fn Run.take_up_pen(edit self) {
   if @is_waiting() { @phase = :writing }
@@ -72,7 +72,7 @@ fn Run.tick(edit self, course: Course, aim: Vector?, edit events: List<Event>) {
     :writing =>
       @write(course, @pull(course, aim) else Pull { lead: 0, miss: Vector {} }, edit events)
     :dry(since) => if @now - since > dry_time { @go_back(course) }
-    :lifted | :paused | :finished => return
+    :lifted | :paused | :sent_back | :finished => return
   }
 
   @elapsed += tick_time
@@ -124,5 +124,5 @@ fn Run.arrive(edit self, course: Course, edit events: List<Event>) {
 }
 
 fn Run.go_back(edit self, course: Course) {
-  if not @pen.step_back(course.guide.steps) { @phase = :lifted }
+  if not @pen.step_back(course.guide.steps) { @phase = :sent_back }
 }

@@ -1,4 +1,5 @@
 import ./folios { folios }
+import ./records { score_of }
 import ./stroke { turn_between }
 
 // Points a little way on from the nib. Where the guide doubles back, that's more steps ahead.
@@ -40,6 +41,7 @@ test "a player who never waits smears the loops, and one who waits doesn't" {
   (hasty, events) = play(course, false)
   expect hasty.phase == :finished and hasty.pen.ink.smears() >= 3
   expect events.count(event => event == :smeared) == hasty.pen.ink.smears()
+  expect score_of(course, hasty).seals == [:swift, :thrifty]
   expect play(course, true).0.pen.ink.smears() == 0
 }
 
@@ -82,8 +84,12 @@ test "a nib that's held broadside runs dry, and goes back to its well with the i
   expect run.phase is :dry(_) and run.times_dry == 1 and run.pen.ink.in_nib < 80
   when_dry = run.elapsed
   _ = run.advance(course, none, 5000.0)
-  expect run.phase == :lifted and run.pen.ink == at_well.pen.ink
+  expect run.phase == :sent_back and run.pen.ink == at_well.pen.ink
   expect run.elapsed > when_dry + dry_time
+
+  run.take_up_pen()
+  _ = run.advance(course, none, F64(course.trial.total_time()))
+  expect score_of(course, run).seals == [:spotless]
 }
 
 test "ink dries while the pen is lifted, but nothing happens in a pause" {
