@@ -3,11 +3,22 @@ import ./folios { Folio }
 import ./gates { Gate, place_gates }
 import ./guide { Guide }
 import ./trial { Trial }
-import ./wells { Leg, Spent, space_wells }
+import ./wells { Leg, Spent, allowance, space_wells }
 
 pub data Course { folio: Folio, guide: Guide, gates: List<Gate>, trial: Trial, legs: List<Leg> }
 
+spec fn used_on(trial: Trial, leg: Leg) -> Int {
+  trial.marks[leg.from..leg.to].sum(mark => Int(mark.ink))
+}
+
 pub fn Course.new(folio: Folio) -> Course {
+  // The wells are spaced by this course's own trial, and by the ink that its marks really took.
+  claim every leg in result.legs { used_on(result.trial, leg) <= allowance(folio.spare) }
+  claim every leg in result.legs {
+    leg.to == result.trial.marks.size
+      or used_on(result.trial, leg) + result.trial.marks[leg.to].ink > allowance(folio.spare)
+  }
+
   guide = Guide(folio.lines)
   gates = place_gates(guide, folio.gate_spacing, folio.demands)
   trial = Trial(guide, gates, folio.pace)
