@@ -26,7 +26,16 @@ test "a link opens its page, which can be written, saved and sent on, and leaves
   tab = open_game("/?words=O-i")
   wait(2s)
   var player = Player { tab, course: Course(own_folio(["o i"])) }
-  player.write_page()
+
+  // The first loop is taken without waiting.
+  player.take_up_pen()
+  player.trace_to(330)
+  wait(2s)
+  player.write_to(player.course.length())
+  expect player.figures()[2..] == ["1", "0"]
+  expect tab.is_visible(role(:img, "Spotless, not won"))
+    and tab.is_visible(role(:img, "Thrifty, won"))
+
   tab.click("Copy a link for a friend")
   expect tab.copied()?.ends_with("/?words=o-i") == true
   expect tab.stored(:local, "records") is none

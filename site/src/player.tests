@@ -6,7 +6,6 @@ import ./folios { folios }
 import ./paint/sheet { sheet_of }
 import ./vector { Vector }
 
-pub const vellum = TestColor { r: 244, g: 233, b: 207, a: 255 }
 pub const fresh_dry_ink = TestColor { r: 30, g: 22, b: 30, a: 255 }
 
 // `at` is the step that the pointer has been taken to.

@@ -14,3 +14,28 @@ test "the next well is painted where it stands, and a gate turns green as the ni
   player.hold_key("d", 400ms)
   expect player.color_of(gate) == TestColor { r: 31, g: 138, b: 109, a: 255 }
 }
+
+test "the trial pen's ghost is as far along as the trial was at that time" {
+  set_time_limit(120s)
+  player = start_first_folio()
+
+  // At 14 ms a step, it reaches step 100 in 1.4 s. This spot is then under its holder.
+  spot = player.beside(100) + Vector.at_angle(40.0 - 90.0) * 70.0
+  bare = player.color_of(spot)
+  player.take_up_pen()
+  wait(1400ms)
+  expect player.color_of(spot).g < bare.g - 20
+  wait(1s)
+  expect player.color_of(spot) == bare
+}
+
+test "a wet crossing is ringed in blue until it's dry" {
+  set_time_limit(120s)
+  var player = start_first_folio()
+  player.take_up_pen()
+  player.trace_to(272)
+  spot = player.beside(312) + Vector { x: 2.0, y: -19.0 }
+  expect player.color_of(spot).b >= player.color_of(spot).r - 10
+  wait(4s)
+  expect player.color_of(spot).b < player.color_of(spot).r - 30
+}
