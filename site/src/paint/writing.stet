@@ -4,10 +4,12 @@ import random
 import ../bounds { Bounds }
 import ../guide { Guide }
 import ../ink { Mark, nib_capacity }
-import ../pen { italic_angle }
 import ../stroke { Stroke, hairline, nib_width }
 import ../vector { Vector }
 import ./brush { Brush, dark_gold, disc, gold, line, outline }
+
+// Gold is laid at a flatter angle than the writing, which keeps a crossbar light.
+const gilding_angle = 20.0
 
 // Paints the marks as they look at the time `now`.
 pub fn paint_writing(brush: Brush, guide: Guide, marks: [Mark], now: Int, in_view: Bounds) {
@@ -83,7 +85,7 @@ fn paint_accents(brush: Brush, guide: Guide, written: Int) {
       step: accent.after,
       from: accent.from,
       to: accent.to,
-      angle: italic_angle,
+      angle: gilding_angle,
     })
   }
 
