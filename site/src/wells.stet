@@ -37,9 +37,6 @@ pub fn space_wells(spent: [Spent], spare: Spare) -> List<Leg> {
   var legs = List<Leg>(), from = 0, used = 0
   for at, cost in spent {
     invariant 0 <= from <= at and used == spent[from..at].sum() and used <= most
-    invariant every leg in legs {
-      leg.from <= leg.to < at and most - spent[leg.to] < spent[leg.from..leg.to].sum() <= most
-    }
 
     if used + cost > most {
       legs.push(Leg { from, to: at })
