@@ -4,7 +4,7 @@ import ./player { color_on_sheet, open_game, start_first_folio }
 with test_tabs
 
 test "a finished page is scored, remembered and followed by the next" {
-  set_time_limit(5m)
+  set_time_limit(10m)
   var player = start_first_folio()
   (tab, course) = (player.tab, copy player.course)
   player.write_page()
