@@ -36,6 +36,8 @@ pub type Ink {
   // All that was written since the last dip would fit back in the nib.
   claim 0 <= @dipped_at <= @marks.size
   claim @in_nib + @marks[@dipped_at..].sum(ink_in) <= nib_capacity
+  // And it would make a full dip again, so a second try from a well is never short of ink.
+  claim @drops_taken == 0 or @in_nib + @marks[@dipped_at..].sum(ink_in) > least_dip
 
 pub fn Ink.new() -> Ink { Ink {} }
 
@@ -43,6 +45,9 @@ pub fn Ink.new() -> Ink { Ink {} }
 pub fn Ink.dip(edit self) {
   claim @in_nib > least_dip and @in_nib >= old @in_nib
   claim identical(@marks, old @marks)
+
+  // Nothing that's been written so far can be taken back.
+  claim @dipped_at == @marks.size
 
   drops = (nib_capacity - @in_nib) / specks_per_drop
   @drops_taken += drops
@@ -82,7 +87,7 @@ pub fn Ink.write(edit self, stroke: Stroke, now: Int) -> Outcome {
   // A careful scribe pays for the stroke and nothing more, and nobody's earlier work is changed.
   claim if result == :clean { @in_nib == old @in_nib - stroke.cost() }
   claim every i, mark in old @marks { identical(@marks[i], mark) }
-  claim @drops_taken == old @drops_taken
+  claim @drops_taken == old @drops_taken and @dipped_at == old @dipped_at
 
   cost = stroke.cost()
   if @in_nib < cost { return :dry }
@@ -100,6 +105,9 @@ pub fn Ink.take_back(edit self) -> Bool {
   claim result == (old @marks.size > old @dipped_at)
   claim @marks.size == old @marks.size - (if result { 1 } else { 0 })
   claim @drops_taken == old @drops_taken and @dipped_at == old @dipped_at
+  claim every i, mark in @marks { identical(mark, old @marks[i]) }
+  claim if result { @in_nib == old @in_nib + ink_in((old @marks)[@marks.size]) }
+  claim if not result { identical(self, old self) }
 
   if @marks.size == @dipped_at { return false }
   mark = @marks.pop() else panic("a mark was made after the last dip")
