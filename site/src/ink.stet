@@ -18,7 +18,14 @@ pub data Mark { stroke: Stroke, ink: Size, spill: Size, is_smeared: Bool, load: 
 
 pub fn Mark.is_wet(self, now: Int) -> Bool { now < @dries_at }
 
+pub spec fn Mark.made_at(self) -> Int { @dries_at - @stroke.drying_time() }
+
 fn ink_in(mark: Mark) -> Int { mark.ink + mark.spill }
+
+// Whether a stroke that's made at the time `now` crosses any of these marks before it has dried.
+pub spec fn crosses_wet_ink(marks: [Mark], stroke: Stroke, now: Int) -> Bool {
+  any mark in marks { now < mark.dries_at and stroke.crosses(mark.stroke) }
+}
 
 pub type Outcome = clean | smeared | dry
 
@@ -38,6 +45,15 @@ pub type Ink {
   claim @in_nib + @marks[@dipped_at..].sum(ink_in) <= nib_capacity
   // And it would make a full dip again, so a second try from a well is never short of ink.
   claim @drops_taken == 0 or @in_nib + @marks[@dipped_at..].sum(ink_in) > least_dip
+  // However the page came to be, its smears are just where a stroke crossed one that was still wet.
+  claim every i, mark in @marks {
+    mark.is_smeared == crosses_wet_ink(@marks[..i], mark.stroke, mark.made_at())
+  }
+  // Each mark has the ink that its stroke costs, and only a smear has any more.
+  claim every mark in @marks {
+    mark.ink == mark.stroke.cost()
+      and mark.spill <= (if mark.is_smeared { largest_spill } else { 0 })
+  }
 
 pub fn Ink.new() -> Ink { Ink {} }
 
@@ -57,11 +73,18 @@ pub fn Ink.dip(edit self) {
 
 // When the last of the wet marks that this stroke crosses will be dry, if it crosses any.
 pub fn Ink.wet_until(self, stroke: Stroke, now: Int) -> Int? {
-  claim (result is not none)
-    == any mark in @marks { now < mark.dries_at and stroke.crosses(mark.stroke) }
+  claim (result is not none) == crosses_wet_ink(@marks, stroke, now)
+
+  // Waiting until then is enough, and waiting any less isn't.
+  claim if result is some(dry_at) {
+    crosses_wet_ink(@marks, stroke, dry_at - 1) and not crosses_wet_ink(@marks, stroke, dry_at)
+  }
 
   var latest = now
-  for mark in @marks {
+  for i, mark in @marks {
+    invariant latest == now or (latest > now and crosses_wet_ink(@marks, stroke, latest - 1))
+    invariant not crosses_wet_ink(@marks[..i], stroke, latest)
+
     if latest < mark.dries_at and stroke.crosses(mark.stroke) { latest = mark.dries_at }
   }
 
@@ -70,12 +93,8 @@ pub fn Ink.wet_until(self, stroke: Stroke, now: Int) -> Int? {
 
 // Puts a stroke on the page, unless the nib has too little ink for it.
 pub fn Ink.write(edit self, stroke: Stroke, now: Int) -> Outcome {
-  spec crosses_wet_ink = any mark in old @marks {
-    now < mark.dries_at and stroke.crosses(mark.stroke)
-  }
-
   claim (result == :dry) == (old @in_nib < stroke.cost())
-  claim (result == :smeared) == (result != :dry and crosses_wet_ink)
+  claim (result == :smeared) == (result != :dry and crosses_wet_ink(old @marks, stroke, now))
   claim if result == :dry { identical(self, old self) }
   claim if result != :dry {
     @marks.size == old @marks.size + 1
