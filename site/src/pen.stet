@@ -1,7 +1,7 @@
 // The pen moves along the guide a step at a time. The trial stroke and the player both use it.
 import ./gates { Gate }
 import ./guide { Step }
-import ./ink { Ink }
+import ./ink { Ink, crosses_wet_ink }
 import ./stroke { Stroke }
 import ./vector { Vector }
 
@@ -22,6 +22,9 @@ pub type Pen {
   // How many more steps it will be out of control.
   pub readonly skid: Int = 0,
 }
+  claim 0 <= @skid <= skid_steps
+  // There's one mark for each step, in order.
+  claim every at, mark in @ink.marks { mark.stroke.step == at }
 
 pub fn Pen.new() -> Pen { Pen {} }
 
@@ -39,15 +42,32 @@ pub fn Pen.stroke_along(self, step: Step, at: Size) -> Stroke {
 // `lean` is the drift that the hand is steering toward.
 pub fn Pen.take_step(edit self, step: Step, gate: Gate?, lean: Vector, now: Int) -> Move {
   spec has_moved = result == :clean or result == :smeared
+  spec tried = old @stroke_to(step, @next_drift(step, gate, lean))
   claim @at() == old @at() + (if has_moved { 1 } else { 0 })
   claim if not has_moved { identical(self, old self) }
   claim if has_moved and gate is some(it) { it.admits(@ink.marks[old @at()].stroke) }
   claim if result == :smeared { @skid > 0 } else { @skid <= old @skid }
 
-  // A gate's posts hold the nib straight, so that only its twist decides whether it passes.
-  swerve = if gate is none { @swerve(step, lean) } else { Vector {} }
-  drift = (@drift + swerve).at_most(widest_drift)
-  stroke = Stroke { ..@stroke_along(step, @at()), to: step.to + drift }
+  // Nothing stops the pen but a shut gate, or too little ink.
+  claim (result == :barred) == (gate is some(it) and not it.admits(tried))
+  claim (result == :dry) == (result != :barred and old @ink.in_nib < tried.cost())
+
+  // It smears, and so skids, just when the stroke that it leaves crosses ink that's wet at `now`.
+  claim (result == :smeared) == (has_moved and crosses_wet_ink(old @ink.marks, tried, now))
+  claim if result == :smeared { @skid == skid_steps }
+  claim if result == :clean { @skid == max(old @skid - 1, 0) }
+  claim if has_moved {
+    mark = @ink.marks[old @at()]
+    identical(mark.stroke, tried)
+      and mark.made_at() == now
+      and mark.is_smeared == (result == :smeared)
+  }
+
+  claim every i, mark in old @ink.marks { identical(@ink.marks[i], mark) }
+  claim @ink.drops_taken == old @ink.drops_taken and @ink.dipped_at == old @ink.dipped_at
+
+  drift = @next_drift(step, gate, lean)
+  stroke = @stroke_to(step, drift)
   if gate is some(ahead) and not ahead.admits(stroke) { return :barred }
 
   outcome = @ink.write(stroke, now)
@@ -60,6 +80,16 @@ pub fn Pen.take_step(edit self, step: Step, gate: Gate?, lean: Vector, now: Int)
 
   if @skid > 0 { @skid -= 1 }
   :clean
+}
+
+fn Pen.stroke_to(self, step: Step, drift: Vector) -> Stroke {
+  Stroke { ..@stroke_along(step, @at()), to: step.to + drift }
+}
+
+// A gate's posts hold the nib straight, so that only its twist decides whether it passes.
+fn Pen.next_drift(self, step: Step, gate: Gate?, lean: Vector) -> Vector {
+  swerve = if gate is none { @swerve(step, lean) } else { Vector {} }
+  (@drift + swerve).at_most(widest_drift)
 }
 
 // The nib eases toward the lean, which smooths a shaky hand. In a skid it slides sideways instead.
