@@ -103,9 +103,17 @@ fn Pen.swerve(self, step: Step, lean: Vector) -> Vector {
 
 // Undoes one step. Returns false if the pen is already back at its last well.
 pub fn Pen.step_back(edit self, steps: [Step]) -> Bool {
+  claim result == (old @at() > old @ink.dipped_at)
+  claim @at() == old @at() - (if result { 1 } else { 0 })
+  claim every i, mark in @ink.marks { identical(mark, old @ink.marks[i]) }
+  claim @ink.drops_taken == old @ink.drops_taken and @ink.dipped_at == old @ink.dipped_at
+
+  // The next try doesn't begin out of control.
+  claim @skid == 0
+
+  @skid = 0
   last = copy @ink.marks.last()?.stroke else return false
   if not @ink.take_back() { return false }
   @drift = last.from - steps[last.step].from
-  @skid = 0
   true
 }

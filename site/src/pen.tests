@@ -50,6 +50,16 @@ test "stepping back leaves the nib where it was at the well, with the same ink" 
   expect pen.ink == at_well.ink and pen.drift.distance_to(at_well.drift) < 0.001
 }
 
+test "stepping back out of a skid ends it, and the next try keeps to the guide" {
+  steps = Guide(["l"]).steps
+  var pen = dipped()
+  while pen.take_step(steps[pen.at()], none, Vector {}, 0) == :clean { pen.dip() }
+  expect pen.skid == 16
+  expect pen.step_back(steps)
+  expect pen.take_step(steps[pen.at()], none, Vector {}, 4000) == :clean
+  expect pen.skid == 0 and pen.drift == Vector {} and pen.ink.smears() == 0
+}
+
 // Counts the places where a page's guide crosses itself.
 fn crossings(word: Str) -> Int {
   steps = Guide([Text(word)]).steps
