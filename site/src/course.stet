@@ -2,21 +2,40 @@
 import ./folios { Folio }
 import ./gates { Gate, place_gates }
 import ./guide { Guide }
+import ./ink { least_dip }
 import ./trial { Trial }
 import ./wells { Leg, Spent, allowance, space_wells }
 
-pub data Course { folio: Folio, guide: Guide, gates: List<Gate>, trial: Trial, legs: List<Leg> }
+pub type Course {
+  pub readonly folio: Folio,
+  pub readonly guide: Guide,
+  pub readonly gates: List<Gate>,
+  pub readonly trial: Trial,
+  pub readonly legs: List<Leg>,
+}
+  // The trial wrote the whole guide, and the legs cover it from end to end.
+  claim @trial.marks.size == @guide.steps.size
+  claim @legs.size >= 1 and @legs[0].from == 0 and @legs[@legs.size - 1].to == @guide.steps.size
+  claim every i in 1..@legs.size { @legs[i].from == @legs[i - 1].to }
+  claim every leg in @legs { leg.from <= leg.to <= @guide.steps.size }
 
 spec fn used_on(trial: Trial, leg: Leg) -> Int {
   trial.marks[leg.from..leg.to].sum(mark => Int(mark.ink))
 }
 
 pub fn Course.new(folio: Folio) -> Course {
+  claim identical(result.folio, folio)
+
   // The wells are spaced by this course's own trial, and by the ink that its marks really took.
   claim every leg in result.legs { used_on(result.trial, leg) <= allowance(folio.spare) }
   claim every leg in result.legs {
     leg.to == result.trial.marks.size
       or used_on(result.trial, leg) + result.trial.marks[leg.to].ink > allowance(folio.spare)
+  }
+
+  // Even the smallest dip is enough for what the trial used, with the page's share to spare.
+  claim every leg in result.legs {
+    used_on(result.trial, leg) * (100 + folio.spare) <= least_dip * 100
   }
 
   guide = Guide(folio.lines)

@@ -7,7 +7,7 @@ pub data Folio {
   numeral: Text,
   lines: List<Text>,
   spare: Spare,
-  pace: Int,
+  pace: Size,
   gate_spacing: Int,
   demands: List<Demand>,
 }
@@ -18,7 +18,7 @@ fn folio(
   numeral: Str,
   text: Str,
   spare: Spare,
-  pace: Int,
+  pace: Size,
   gate_spacing: Int,
   demands: [Demand],
 ) -> Folio {

@@ -13,11 +13,20 @@ const degrees_per_step = 1.5
 const foresight = 40
 
 // `times` has the time at which each mark was made, in milliseconds.
-pub data Trial { marks: List<Mark>, times: List<Int> }
+pub type Trial { pub readonly marks: List<Mark>, pub readonly times: List<Int> }
+  claim @times.size == @marks.size
+  claim every at, mark in @marks { mark.stroke.step == at and mark.made_at() == @times[at] }
+  claim every mark in @marks { mark.ink == mark.stroke.cost() }
 
-pub fn Trial.new(guide: Guide, gates: [Gate], pace: Int) -> Trial {
+pub fn Trial.new(guide: Guide, gates: [Gate], pace: Size) -> Trial {
+  // It writes the whole guide, and is never quicker than its pace.
+  claim result.marks.size == guide.steps.size
+  claim every at in 0..result.times.size { result.times[at] >= result.time_at(at) + pace }
+
   var pen = Pen(), times = List<Int>(), now = 0
   while pen.at() < guide.steps.size {
+    invariant now >= (times.last() else 0)
+
     at = pen.at()
     step = guide.steps[at]
     turn = turn_between(pen.angle, wanted_angle(guide, gates, at))
@@ -28,7 +37,7 @@ pub fn Trial.new(guide: Guide, gates: [Gate], pace: Int) -> Trial {
     now += pace
     now = pen.ink.wet_until(pen.stroke_along(step, at), now) else now
     gate = gates.first_where(it => it.at == at)
-    if pen.take_step(step, gate, Vector {}, now) != :barred { times.push(now) }
+    if pen.take_step(step, gate, Vector {}, now) is :clean | :smeared { times.push(now) }
   }
 
   Trial { marks: pen.ink.marks, times }
