@@ -1,5 +1,6 @@
 // One attempt at a page, from the first dip to the last flourish.
 import ./course { Course }
+import ./ink { least_dip }
 import ./pen { Pen }
 import ./steering { Pull }
 import ./vector { Vector }
@@ -30,6 +31,19 @@ pub type Run {
   part_tick: F64 = 0.0,
   part_step: F64 = 0.0,
 }
+  claim @pen.ink.drops_taken > 0
+  // A pen that's been sent back is at its last dip, in control, and with a full nib.
+  claim if @phase == :sent_back {
+    @pen.at() == @pen.ink.dipped_at and @pen.skid == 0 and @pen.ink.in_nib > least_dip
+  }
+
+// The pen last dipped at a well, and hasn't reached another since.
+spec fn Run.keeps_to_wells(self, course: Course) -> Bool {
+  (any leg in course.legs { leg.from == @pen.ink.dipped_at })
+    and every leg in course.legs { leg.from <= @pen.ink.dipped_at or leg.from > @pen.at() }
+}
+
+pub proof fn starts_at_a_well(course: Course) { claim Run().keeps_to_wells(course) }
 
 pub fn Run.new() -> Run {
   var pen = Pen()
@@ -55,6 +69,18 @@ pub fn Run.twist(edit self, degrees: F64) {
 
 // Lets some milliseconds pass, while the player points at `aim`.
 pub fn Run.advance(edit self, course: Course, aim: Vector?, time: F64) -> List<Event> {
+  claim if old @keeps_to_wells(course) { @keeps_to_wells(course) }
+
+  // What was written before the last well is safe, and neither time nor a dry nib is forgotten.
+  claim @pen.ink.dipped_at >= old @pen.ink.dipped_at
+  claim every at in 0..old @pen.ink.dipped_at {
+    identical(@pen.ink.marks[at], old @pen.ink.marks[at])
+  }
+
+  claim @elapsed >= old @elapsed and @times_dry >= old @times_dry
+  claim if old @phase == :paused { identical(self, old self) }
+  claim if @phase == :finished and old @phase != :finished { @pen.at() == course.length() }
+
   var events = List<Event>()
   if @phase == :paused { return events }
   @part_tick += time
@@ -83,6 +109,19 @@ pub fn Run.pull(self, course: Course, aim: Vector?) -> Pull? {
 }
 
 fn Run.write(edit self, course: Course, pull: Pull, edit events: List<Event>) {
+  proved require @phase == :writing
+
+  // The nib is filled at each well that it reaches, and nowhere else.
+  claim if @pen.at() > old @pen.at() and any leg in course.legs { leg.from == @pen.at() } {
+    @pen.ink.in_nib > least_dip and @pen.ink.dipped_at == @pen.at()
+  } else {
+    @pen.ink.drops_taken == old @pen.ink.drops_taken
+  }
+
+  // Ink dries by the run's own time.
+  claim if @pen.at() > old @pen.at() { @pen.ink.marks[old @pen.at()].made_at() == @now }
+  claim @times_dry == old @times_dry + (if @phase is :dry(_) { 1 } else { 0 })
+
   speed = if @pen.skid > 0 { skid_speed } else { pull.speed() }
   @part_step += speed * F64(tick_time)
   if @part_step < 1.0 { return }
@@ -106,6 +145,8 @@ fn Run.write(edit self, course: Course, pull: Pull, edit events: List<Event>) {
 
 // Deals with whatever is at the step that the pen has just reached.
 fn Run.arrive(edit self, course: Course, edit events: List<Event>) {
+  proved require @phase == :writing
+
   at = @pen.at()
   if course.gate_on(at - 1) is not none { events.push(:passed_gate) }
   if course.has_well(at) {

@@ -1,4 +1,4 @@
-import ./folios { folios }
+import ./folios { folios, own_folio }
 import ./records { score_of }
 import ./stroke { turn_between }
 
@@ -28,7 +28,16 @@ fn play(course: Course, minds_wet_ink: Bool) -> (Run, List<Event>) {
 }
 
 test "a careful player finishes each folio without running dry" {
-  course = Course(folios[each(0..6)])
+  expect_careful_finish(Course(folios[each(0..6)]))
+}
+
+test "a well on the first step of a line is dipped at" {
+  course = Course(own_folio(["bot", "wonderfully"]))
+  expect course.has_well(course.guide.lines[1].first)
+  expect_careful_finish(course)
+}
+
+fn expect_careful_finish(course: Course) {
   (run, events) = play(course, true)
   expect run.phase == :finished and run.times_dry == 0
   expect events.count(event => event == :passed_gate) == course.gates.size
