@@ -1,6 +1,8 @@
+import random
 import ./folios { folios, own_folio }
 import ./records { score_of }
 import ./stroke { turn_between }
+import ./verse { verse_of }
 
 // Points a little way on from the nib. Where the guide doubles back, that's more steps ahead.
 fn just_ahead(run: Run, course: Course) -> Vector {
@@ -37,7 +39,36 @@ test "a well on the first step of a line is dipped at" {
   expect_careful_finish(course)
 }
 
+// Words that fill a line of 12 to its end.
+fn full_line(edit chance: random.Rng) -> Text {
+  var line = ""
+  for place in 0..12 {
+    parts_words = 0 < place < 11 and not line.ends_with(" ") and chance.below(5) == 0
+    line.push(if parts_words { ' ' } else { u8(chance.below(26)) + 'a' })
+  }
+
+  line
+}
+
+test "a careful player finishes a full page of any words" (seed: u32) {
+  set_time_limit(10m)
+  var chance = random.new(seed)
+  lines = verse_of("{full_line(edit chance)} {full_line(edit chance)} {full_line(edit chance)}")
+  expect lines.map(line => Int(line.size)) == [12, 12, 12]
+  expect_careful_finish(Course(own_folio(lines)))
+}
+
+test "a careful player finishes the longest page, the most looped and the most broken" {
+  line = each("mmmmmmmmmmmm", "ffffffffffff", "i i i i i i")
+  expect_careful_finish(Course(own_folio(verse_of("{line} {line} {line}"))))
+}
+
+test "a careful player finishes a page of one letter" {
+  expect_careful_finish(Course(own_folio(["{Char(u8(each(0..26)) + 'a')}"])))
+}
+
 fn expect_careful_finish(course: Course) {
+  expect course.trial.marks.all(mark => not mark.is_smeared)
   (run, events) = play(course, true)
   expect run.phase == :finished and run.times_dry == 0
   expect events.count(event => event == :passed_gate) == course.gates.size
