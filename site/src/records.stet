@@ -13,6 +13,13 @@ pub table Seal | title: Str | feat: Str {
 pub data Score { time: Int, seals: List<Seal> }
 
 pub fn score_of(course: Course, run: Run) -> Score {
+  claim result.time == run.elapsed
+
+  // A tie with the trial pen's last stroke isn't a win.
+  claim result.seals.has(:swift) == (run.elapsed < (course.trial.times.last() else 0))
+  claim result.seals.has(:spotless) == every mark in run.pen.ink.marks { not mark.is_smeared }
+  claim result.seals.has(:thrifty) == (run.times_dry == 0)
+
   seals = Seal.all.filter(seal => match seal {
     :swift => run.elapsed < course.trial.total_time()
     :spotless => run.pen.ink.smears() == 0
@@ -32,6 +39,13 @@ pub fn Records.add(edit self, numeral: Str, score: Score) {
   claim every name, before in old @best {
     @best.get(name) is some(best) and is_as_good(best, before)
   }
+
+  // Nor does it give a time or a seal that nobody earned, on this page or another.
+  spec kept = (old @best).get(numeral) else score
+  claim @best.get(numeral) is some(best)
+    and (best.time == score.time or best.time == kept.time)
+    and every seal in best.seals { score.seals.has(seal) or kept.seals.has(seal) }
+  claim every name, best in @best { name == numeral or (old @best).get(name) == best }
 
   earlier = @best.get(numeral) else score
   seals = Seal.all.filter(seal => earlier.seals.has(seal) or score.seals.has(seal))

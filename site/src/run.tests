@@ -85,6 +85,15 @@ test "a player who never waits smears the loops, and one who waits doesn't" {
   expect play(course, true).0.pen.ink.smears() == 0
 }
 
+test "Swift is for beating the trial pen, and not for a tie" {
+  course = Course(folios[0])
+  wins = [-1, 0, 1].map(behind => {
+    score_of(course, Run { ..Run(), elapsed: course.trial.total_time() + behind }).seals.has(:swift)
+  })
+
+  expect wins == [true, false, false]
+}
+
 test "a shaky hand that cuts corners is followed to the end" {
   course = Course(folios[each(0..6)])
   var run = Run(), place = 0.0, hand = Vector {}
