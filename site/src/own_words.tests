@@ -1,6 +1,8 @@
 import test_tabs { becomes_true, css, role, wait }
 import ./course { Course }
-import ./player { Player, open_game }
+import ./paint/sheet { sheet_of }
+import ./picture { Picture }
+import ./player { Player, color_on_sheet, fresh_dry_ink, open_game }
 
 with test_tabs
 
@@ -45,6 +47,18 @@ test "a link opens its page, which can be written, saved and sent on, and leaves
   picture = tab.downloads()[0]
   expect picture.name == "o-i.png" and picture.body[1..4] == "PNG".bytes
   expect picture.body.be32(16) == 2400 and picture.body.size > 200_000
+
+  // It's the player's own page. The trial pen kept to the guide, where the skid threw this one off.
+  saved = Picture(picture.body, sheet_of(player.course.guide))
+  expect saved.color_of(player.beside(100)) == fresh_dry_ink
+  expect saved.color_of(player.beside(328)).r > 160
+  expect saved.color_of(player.beside(328, distance: 28.0)).r < 110
+
+  // The thickest part of the last flourish is still blue on the screen, and dry in the picture.
+  ending = player.course.trial.marks[player.course.length() - 40..]
+  flourish = ending.max_by(mark => mark.ink)?.stroke.from else panic("it has marks")
+  expect color_on_sheet(tab, player.course, flourish).b > 140
+  expect saved.color_of(flourish).b <= 50
 }
 
 test "a link with no words that can be written leads to the list" {
