@@ -18,6 +18,10 @@ pub type Course {
   claim @legs.size >= 1 and @legs[0].from == 0 and @legs[@legs.size - 1].to == @guide.steps.size
   claim every i in 1..@legs.size { @legs[i].from == @legs[i - 1].to }
   claim every leg in @legs { leg.from <= leg.to <= @guide.steps.size }
+  // Each gate has a step of the guide to itself.
+  claim every i, gate in @gates {
+    0 <= gate.at < @guide.steps.size and every earlier in 0..i { @gates[earlier].at < gate.at }
+  }
 
 spec fn used_on(trial: Trial, leg: Leg) -> Int {
   trial.marks[leg.from..leg.to].sum(mark => Int(mark.ink))
@@ -50,4 +54,10 @@ pub fn Course.has_well(self, at: Int) -> Bool { @legs.any(leg => leg.from == at)
 
 // The gate on this step, or else the first one after it.
 pub fn Course.next_gate(self, at: Int) -> Gate? { @gates.first_where(gate => gate.at >= at) }
-pub fn Course.gate_on(self, at: Int) -> Gate? { @gates.first_where(gate => gate.at == at) }
+
+pub fn Course.gate_on(self, at: Int) -> Gate? {
+  claim (result is none) == every gate in @gates { gate.at != at }
+  claim every gate in @gates { gate.at != at or result == gate }
+
+  @gates.first_where(gate => gate.at == at)
+}

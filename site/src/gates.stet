@@ -27,6 +27,8 @@ const approach = 9
 // third of a stretch is left clear, so that there's time to twist between gates.
 pub fn place_gates(guide: Guide, spacing: Int, demands: [Demand]) -> List<Gate> {
   require spacing >= 100 and not demands.is_empty()
+  claim result.size == guide.steps.size / spacing
+  claim every i, gate in result { i * spacing <= gate.at < (i + 1) * spacing }
 
   List.filled_by(guide.steps.size / spacing, stretch => {
     start = stretch * spacing
@@ -36,6 +38,8 @@ pub fn place_gates(guide: Guide, spacing: Int, demands: [Demand]) -> List<Gate> 
 }
 
 fn best_place(guide: Guide, demand: Demand, from: Int, to: Int) -> Int {
+  claim result == from or from < result < to
+
   var best = from, most = -F64.infinity()
   for at in from..to by 3 {
     // A thick upstroke spoils the look of a letter.

@@ -1,6 +1,7 @@
 // One attempt at a page, from the first dip to the last flourish.
 import ./course { Course }
-import ./ink { least_dip }
+import ./gates { Gate }
+import ./ink { Mark, least_dip }
 import ./pen { Pen }
 import ./steering { Pull }
 import ./vector { Vector }
@@ -43,7 +44,37 @@ spec fn Run.keeps_to_wells(self, course: Course) -> Bool {
     and every leg in course.legs { leg.from <= @pen.ink.dipped_at or leg.from > @pen.at() }
 }
 
-pub proof fn starts_at_a_well(course: Course) { claim Run().keeps_to_wells(course) }
+// Each gate that's behind the pen has a stroke through it that it admits.
+spec fn Run.keeps_to_gates(self, course: Course) -> Bool {
+  every at, mark in @pen.ink.marks {
+    every gate in course.gates { gate.at != at or suits(mark, gate) }
+  }
+}
+
+// It's opaque to keep the prover out of the trigonometry.
+spec fn suits(mark: Mark, gate: Gate) -> Bool {
+  opaque
+  gate.admits(mark.stroke)
+}
+
+// What holds between any moment of a run and a later one.
+spec fn Run.follows_from(self, earlier: Run, course: Course) -> Bool {
+  (@keeps_to_wells(course) or not earlier.keeps_to_wells(course))
+    and (@keeps_to_gates(course) or not earlier.keeps_to_gates(course))
+    // What was written before the last well is safe.
+    and @pen.ink.dipped_at >= earlier.pen.ink.dipped_at
+    and (every at in 0..earlier.pen.ink.dipped_at {
+      identical(@pen.ink.marks[at], earlier.pen.ink.marks[at])
+    })
+    // Neither time nor a dry nib is forgotten, and it finishes only at the end of the guide.
+    and @elapsed >= earlier.elapsed
+    and @times_dry >= earlier.times_dry
+    and (@phase != :finished or earlier.phase == :finished or @pen.at() == course.length())
+}
+
+pub proof fn starts_fairly(course: Course) {
+  claim Run().keeps_to_wells(course) and Run().keeps_to_gates(course)
+}
 
 pub fn Run.new() -> Run {
   var pen = Pen()
@@ -56,35 +87,34 @@ pub fn Run.nib(self, course: Course) -> Vector { course.guide.point_at(@pen.at()
 pub fn Run.is_waiting(self) -> Bool { @phase is :lifted | :paused | :sent_back }
 
 pub fn Run.take_up_pen(edit self) {
+  claim identical(@pen.ink, old @pen.ink)
+
   if @is_waiting() { @phase = :writing }
 }
 
 pub fn Run.pause(edit self) {
+  claim identical(@pen.ink, old @pen.ink)
+
   if @phase == :writing { @phase = :paused }
 }
 
 pub fn Run.twist(edit self, degrees: F64) {
+  claim identical(@pen.ink, old @pen.ink)
+
   if @phase != :paused { @pen.twist(degrees) }
 }
 
 // Lets some milliseconds pass, while the player points at `aim`.
 pub fn Run.advance(edit self, course: Course, aim: Vector?, time: F64) -> List<Event> {
-  claim if old @keeps_to_wells(course) { @keeps_to_wells(course) }
-
-  // What was written before the last well is safe, and neither time nor a dry nib is forgotten.
-  claim @pen.ink.dipped_at >= old @pen.ink.dipped_at
-  claim every at in 0..old @pen.ink.dipped_at {
-    identical(@pen.ink.marks[at], old @pen.ink.marks[at])
-  }
-
-  claim @elapsed >= old @elapsed and @times_dry >= old @times_dry
+  claim @follows_from(old self, course)
   claim if old @phase == :paused { identical(self, old self) }
-  claim if @phase == :finished and old @phase != :finished { @pen.at() == course.length() }
 
   var events = List<Event>()
   if @phase == :paused { return events }
   @part_tick += time
   while @part_tick >= F64(tick_time) {
+    invariant @follows_from(old self, course)
+
     @part_tick -= F64(tick_time)
     @tick(course, aim, edit events)
   }
@@ -93,6 +123,11 @@ pub fn Run.advance(edit self, course: Course, aim: Vector?, time: F64) -> List<E
 }
 
 fn Run.tick(edit self, course: Course, aim: Vector?, edit events: List<Event>) {
+  claim @follows_from(old self, course)
+  claim if old @phase == :finished {
+    @phase == :finished and identical(@pen, old @pen) and @elapsed == old @elapsed
+  }
+
   @now += tick_time
   match @phase {
     :writing =>
@@ -111,6 +146,8 @@ pub fn Run.pull(self, course: Course, aim: Vector?) -> Pull? {
 fn Run.write(edit self, course: Course, pull: Pull, edit events: List<Event>) {
   proved require @phase == :writing
 
+  claim @follows_from(old self, course)
+
   // The nib is filled at each well that it reaches, and nowhere else.
   claim if @pen.at() > old @pen.at() and any leg in course.legs { leg.from == @pen.at() } {
     @pen.ink.in_nib > least_dip and @pen.ink.dipped_at == @pen.at()
@@ -128,7 +165,9 @@ fn Run.write(edit self, course: Course, pull: Pull, edit events: List<Event>) {
   @part_step -= 1.0
 
   at = @pen.at()
-  match @pen.take_step(course.guide.steps[at], course.gate_on(at), pull.lean(), @now) {
+  outcome = @pen.take_step(course.guide.steps[at], course.gate_on(at), pull.lean(), @now)
+  proof gates_stay_kept(course, old self, self)
+  match outcome {
     :clean => @arrive(course, edit events)
     :smeared => {
       events.push(:smeared)
@@ -146,6 +185,7 @@ fn Run.write(edit self, course: Course, pull: Pull, edit events: List<Event>) {
 // Deals with whatever is at the step that the pen has just reached.
 fn Run.arrive(edit self, course: Course, edit events: List<Event>) {
   proved require @phase == :writing
+  claim identical(@pen.ink.marks, old @pen.ink.marks)
 
   at = @pen.at()
   if course.gate_on(at - 1) is not none { events.push(:passed_gate) }
@@ -165,5 +205,20 @@ fn Run.arrive(edit self, course: Course, edit events: List<Event>) {
 }
 
 fn Run.go_back(edit self, course: Course) {
+  proved require @phase is :dry(_)
+  claim @follows_from(old self, course)
+
   if not @pen.step_back(course.guide.steps) { @phase = :sent_back }
+}
+
+// A step keeps to the gates if it leaves the earlier marks alone, and suits any gate that it
+// passes.
+proof fn gates_stay_kept(course: Course, earlier: Run, later: Run) {
+  require earlier.pen.at() <= later.pen.at() <= earlier.pen.at() + 1
+  require every at, mark in earlier.pen.ink.marks { identical(later.pen.ink.marks[at], mark) }
+  require if later.pen.at() > earlier.pen.at() and course.gate_on(earlier.pen.at()) is some(gate) {
+    suits(later.pen.ink.marks[earlier.pen.at()], gate)
+  }
+
+  claim if earlier.keeps_to_gates(course) { later.keeps_to_gates(course) }
 }
