@@ -29,6 +29,7 @@ spec fn used_on(trial: Trial, leg: Leg) -> Int {
 
 pub fn Course.new(folio: Folio) -> Course {
   claim identical(result.folio, folio)
+  claim every at, time in result.trial.times { time >= result.trial.time_at(at) + folio.pace }
 
   // The wells are spaced by this course's own trial, and by the ink that its marks really took.
   claim every leg in result.legs { used_on(result.trial, leg) <= allowance(folio.spare) }

@@ -39,6 +39,10 @@ test "with half as much again to spare, the trial uses just under six drops betw
   }
 }
 
+test "the trial pen is quicker on each page" {
+  expect folios.map(folio => Course(folio).trial.time_at(100)) == [1400, 1200, 1000, 900, 800, 700]
+}
+
 test "the trial pen's place and its time agree" {
   trial = Course(folios[0]).trial
   expect (trial.time_at(0), trial.time_at(10)) == (0, 140)

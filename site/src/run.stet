@@ -88,12 +88,16 @@ pub fn Run.is_waiting(self) -> Bool { @phase is :lifted | :paused | :sent_back }
 
 pub fn Run.take_up_pen(edit self) {
   claim identical(@pen.ink, old @pen.ink)
+  claim if old @phase is :dry(_) | :finished { identical(self, old self) }
 
   if @is_waiting() { @phase = :writing }
 }
 
 pub fn Run.pause(edit self) {
   claim identical(@pen.ink, old @pen.ink)
+
+  // A pause is no way out of being sent back, and doesn't reopen a finished page.
+  claim if old @phase is :dry(_) | :finished { identical(self, old self) }
 
   if @phase == :writing { @phase = :paused }
 }
@@ -127,6 +131,10 @@ fn Run.tick(edit self, course: Course, aim: Vector?, edit events: List<Event>) {
   claim if old @phase == :finished {
     @phase == :finished and identical(@pen, old @pen) and @elapsed == old @elapsed
   }
+
+  // Ink goes on drying while the pen waits to be taken up, but the race's clock stops.
+  claim @now == old @now + tick_time
+  claim @elapsed == old @elapsed + (if old @phase is :writing | :dry(_) { tick_time } else { 0 })
 
   @now += tick_time
   match @phase {

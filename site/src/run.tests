@@ -157,6 +157,35 @@ test "ink dries while the pen is lifted, but nothing happens in a pause" {
   expect run == paused
 }
 
+// Writes at the trial pen's angles, without minding wet ink, until something happens.
+fn play_until(course: Course, event: Event) -> Run {
+  var run = Run()
+  run.take_up_pen()
+  loop {
+    expect run.now < 60_000
+    hold_at(edit run, course.trial.marks[run.pen.at()].stroke.angle)
+    if run.advance(course, just_ahead(run, course), 4.0).has(event) { return run }
+  }
+}
+
+test "the pen and the clock wait at the start of each line" {
+  course = Course(folios[0])
+  var run = play_until(course, :ended_line)
+  time = run.elapsed
+  _ = run.advance(course, just_ahead(run, course), 1000.0)
+  expect (run.phase, run.pen.at(), run.elapsed) == (:lifted, course.guide.lines[1].first, time)
+}
+
+test "a skid takes a second and a third, whatever the hand does" {
+  course = Course(folios[0])
+  var run = play_until(course, :smeared)
+  aim: Vector? = if each(false, true) { course.guide.point_at(run.pen.at() + 30) } else { none }
+  _ = run.advance(course, aim, 1240.0)
+  expect run.pen.skid > 0
+  _ = run.advance(course, aim, 100.0)
+  expect run.pen.skid == 0
+}
+
 test "the frame rate makes no difference" {
   course = Course(folios[0])
   aim = course.guide.point_at(60)
