@@ -6,10 +6,19 @@ pub const longest_line = 12
 
 pub type Problem = no_letters | long_word | too_many_words
 
+spec fn is_plain(text: Str) -> Bool {
+  every byte in text.bytes { byte is 'a'..='z' | ' ' }
+}
+
 pub fn verse_of(typed: Str) -> List<Text> {
   claim if succeeds { 1 <= result.size <= most_lines }
   claim if succeeds {
     every line in result { line.size <= longest_line }
+  }
+
+  // The guide can't lay out an empty line, or a character that the alphabet lacks.
+  claim if succeeds {
+    every line in result { line.size >= 1 and line[0] != ' ' and is_plain(line) }
   }
 
   letters = plain_letters(typed)
@@ -31,6 +40,8 @@ pub fn verse_of(typed: Str) -> List<Text> {
 // Letters lose their case and their accents. Spaces and hyphens part words, and the rest is
 // dropped.
 fn plain_letters(typed: Str) -> Text {
+  claim is_plain(result)
+
   var letters = ""
   for char in unicode.nfkd(unicode.fold_full(typed)).chars {
     if char is 'a'..='z' { letters.push_char(char) }
@@ -45,3 +56,8 @@ expect verse_of("Anne-Marie Weiß") == ["anne marie", "weiss"]
 expect verse_of("2027 ?") fails Problem.no_letters
 expect verse_of("calligraphers") fails Problem.long_word
 expect verse_of("calligrapher calligrapher calligrapher a") fails Problem.too_many_words
+
+test "a link gives a friend the same lines" (typed: Text) {
+  lines = verse_of(typed) catch _ { return }
+  expect verse_of(lines.join(" ").replace(" ", "-")) == lines
+}
