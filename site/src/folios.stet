@@ -46,3 +46,6 @@ pub fn Folio.next(self) -> Folio? { folios.get(try folios.find(self) + 1) }
 // A page of someone's own words has no numeral, and no record is kept of it.
 pub fn own_folio(take lines: List<Text>) -> Folio { Folio { ..folios[2], numeral: "", lines } }
 pub fn Folio.is_own(self) -> Bool { @numeral.is_empty() }
+
+expect folios.filter_map(it => it.next()?.numeral) == ["II", "III", "IV", "V", "VI"]
+expect own_folio(folios[2].lines).next() is none

@@ -85,6 +85,11 @@ test "a player who never waits smears the loops, and one who waits doesn't" {
   expect play(course, true).0.pen.ink.smears() == 0
 }
 
+test "all three seals can be won on each folio" {
+  course = Course(folios[each(0..6)])
+  expect score_of(course, play(course, true).0).seals == [:swift, :spotless, :thrifty]
+}
+
 test "Swift is for beating the trial pen, and not for a tie" {
   course = Course(folios[0])
   wins = [-1, 0, 1].map(behind => {
@@ -113,6 +118,20 @@ test "a shaky hand that cuts corners is followed to the end" {
   // The hand takes 10 ms a step, and each skid costs a second and a third.
   expect run.phase == :finished
   expect run.elapsed < course.length() * 11 + run.pen.ink.smears() * 1333
+}
+
+test "a hand that keeps to one side takes the nib about half as far that way" {
+  course = Course(folios[0])
+  side = each(-1.0, 1.0)
+  var run = Run()
+  run.take_up_pen()
+  while run.pen.at() < 120 {
+    expect run.now < 2000
+    step = course.guide.steps[run.now / 10]
+    _ = run.advance(course, step.from + step.heading().quarter_turned() * 20.0 * side, 4.0)
+  }
+
+  expect (course.guide.steps[120].heading().cross(run.pen.drift) * side).is_near(10.0, 2.0)
 }
 
 test "a nib that's held broadside runs dry, and goes back to its well with the ink it had" {
