@@ -5,8 +5,12 @@ import ./controls
 import ./game
 import ./panels { Contents, Results }
 import ./race_bars { BottomBar, TopBar }
+import ./records { Records, score_of }
 import ./sound
 import ./stage { Stage }
+
+// Whatever is added to the records is a score that was worked out from a run.
+claim before Records.add(score: added) { score_of returned added }
 
 view Page() {
   <main

@@ -7,6 +7,9 @@ test "a finished page is scored, remembered and followed by the next" {
   set_time_limit(10m)
   var player = start_first_folio()
   (tab, course) = (player.tab, copy player.course)
+
+  // Meanwhile another tab finishes a page, and this one hasn't yet heard.
+  tab.store(:local, "records", `{"best":{"III":{"time":9000,"seals":[]}}}`, is_heard: false)
   player.write_page()
   [time, trial, smears, ran_dry] = player.figures() else panic("there are four figures")
   expect (smears, ran_dry) == ("0", "0")
@@ -21,7 +24,8 @@ test "a finished page is scored, remembered and followed by the next" {
   expect tab.is_visible(role(:img, "A page that reads: oh my hand"))
   expect player.ink_sum() == "10.0 in the nib + 0.0 on the page = 10 drops"
   tab.reload()
-  expect tab.texts(css(".folios li"))[..2] == ["I dip the quill {time}", "II oh my hand"]
+  expect tab.texts(css(".folios li"))[..3]
+    == ["I dip the quill {time}", "II oh my hand", "III the ink is thin 9.0 s"]
   expect tab.count(css(".seal.won")) == 3
 }
 
