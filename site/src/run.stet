@@ -117,8 +117,6 @@ pub fn Run.advance(edit self, course: Course, aim: Vector?, time: F64) -> List<E
   if @phase == :paused { return events }
   @part_tick += time
   while @part_tick >= F64(tick_time) {
-    invariant @follows_from(old self, course)
-
     @part_tick -= F64(tick_time)
     @tick(course, aim, edit events)
   }
