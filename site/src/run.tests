@@ -58,8 +58,8 @@ test "a careful player finishes a full page of any words" (seed: u32) {
   expect_careful_finish(Course(own_folio(lines)))
 }
 
-test "a careful player finishes the longest page, the most looped and the most broken" {
-  line = each("mmmmmmmmmmmm", "ffffffffffff", "i i i i i i")
+test "a careful player finishes the longest page, the widest, the most looped and the most broken" {
+  line = each("gggggggggggg", "mmmmmmmmmmmm", "ffffffffffff", "i i i i i i")
   expect_careful_finish(Course(own_folio(verse_of("{line} {line} {line}"))))
 }
 
