@@ -85,6 +85,14 @@ test "a player who never waits smears the loops, and one who waits doesn't" {
   expect play(course, true).0.pen.ink.smears() == 0
 }
 
+test "one wet crossing of a narrow loop is one smear, and spills half a drop" {
+  (run, _) = play(Course(own_folio(["l"])), false)
+
+  // The other two loops are in the flourishes.
+  expect run.pen.ink.marks.filter(mark => mark.is_smeared).map(mark => Int(mark.spill))
+    == [1000, 1000, 1000]
+}
+
 test "all three seals can be won on each folio" {
   course = Course(folios[each(0..6)])
   expect score_of(course, play(course, true).0).seals == [:swift, :spotless, :thrifty]
