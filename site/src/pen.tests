@@ -1,3 +1,4 @@
+import random
 import ./guide { Guide }
 
 fn dipped() -> Pen {
@@ -72,4 +73,35 @@ test "the loop of a letter is a crossing, and a stroke that doubles back isn't" 
   letters = "a b c d e f g h i j k l m n o p q r s t u v w x y z".words().list()
   looped = letters.filter(letter => crossings("i{letter}i") > in_flourishes)
   expect looped.join("") == "bdefghjklyz"
+}
+
+// Writes three letters in no time, so that all the ink is wet, with a hand that leans every way in
+// turn.
+fn scrawl(seed: u32) -> (List<Step>, Ink) {
+  var chance = random.new(seed)
+  steps = Guide([List.filled_by(3, _ => u8(chance.below(26)) + 'a').utf8_lossy()]).steps
+  (start, turn) = (360.0 * chance.float(), 20.0 * chance.float() - 10.0)
+  reach = 20.0 * chance.float()
+  var pen = Pen()
+  for at, step in steps {
+    pen.dip()
+    _ = pen.take_step(step, none, Vector.at_angle(start + turn * F64(at)) * reach, 0)
+  }
+
+  (steps, pen.ink)
+}
+
+test "a skid never throws the nib back over the line that it has just crossed" (seed: u32) {
+  set_time_limit(120s)
+  (steps, ink) = scrawl(seed)
+  for at, smear in ink.marks {
+    if not smear.is_smeared { continue }
+    cut = ink.marks.find_where(mark => smear.stroke.crosses(mark.stroke)) else panic("it smeared")
+    line = ink.marks[max(0, cut - 4)..cut + 5]
+    for later in at + 1..min(at + 17, steps.size) {
+      // Once the guide has turned, it may lead back over the line itself.
+      if steps[later].heading().distance_to(steps[at].heading()) > 0.5 { break }
+      expect not line.any(mark => ink.marks[later].stroke.crosses(mark.stroke))
+    }
+  }
 }
