@@ -21,6 +21,7 @@ pub type Pen {
   pub readonly drift: Vector = Vector {},
   // How many more steps it will be out of control.
   pub readonly skid: Int = 0,
+  skids_left: Bool = false,
 }
   claim 0 <= @skid <= skid_steps
   // There's one mark for each step, in order.
@@ -75,11 +76,25 @@ pub fn Pen.take_step(edit self, step: Step, gate: Gate?, lean: Vector, now: Int)
   @drift = drift
   if outcome == :smeared {
     @skid = skid_steps
+    @skids_left = @ink.marks.any(mark => {
+      mark.is_wet(now)
+        and stroke.crosses(mark.stroke)
+        and ends_up_on_right(mark.stroke, stroke, step)
+    })
+
     return :smeared
   }
 
   if @skid > 0 { @skid -= 1 }
   :clean
+}
+
+// Whether a nib that has just crossed `line` would go back toward it by sliding to the right of the
+// guide. A line that's nearly square to the guide is on neither side.
+fn ends_up_on_right(line: Stroke, crossing: Stroke, step: Step) -> Bool {
+  along = line.travel().unit()
+  rightward = along.cross(step.heading().quarter_turned())
+  if along.cross(crossing.travel()) > 0.0 { rightward < -0.2 } else { rightward > 0.2 }
 }
 
 fn Pen.stroke_to(self, step: Step, drift: Vector) -> Stroke {
@@ -92,10 +107,12 @@ fn Pen.next_drift(self, step: Step, gate: Gate?, lean: Vector) -> Vector {
   (@drift + swerve).at_most(widest_drift)
 }
 
-// The nib eases toward the lean, which smooths a shaky hand. In a skid it slides sideways instead.
+// The nib eases toward the lean, which smooths a shaky hand. In a skid it slides sideways instead,
+// away from the line that it crossed.
 fn Pen.swerve(self, step: Step, lean: Vector) -> Vector {
   if @skid > 0 {
-    return step.heading().quarter_turned() * 3.4 * F64(@skid) / F64(skid_steps)
+    right = step.heading().quarter_turned()
+    return (if @skids_left { -right } else { right }) * 3.4 * F64(@skid) / F64(skid_steps)
   }
 
   ((lean - @drift) * 0.05).at_most(0.7)

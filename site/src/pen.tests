@@ -91,17 +91,32 @@ fn scrawl(seed: u32) -> (List<Step>, Ink) {
   (steps, pen.ink)
 }
 
-test "a skid never throws the nib back over the line that it has just crossed" (seed: u32) {
-  set_time_limit(120s)
+fn expect_skids_to_clear(seed: u32) {
   (steps, ink) = scrawl(seed)
   for at, smear in ink.marks {
     if not smear.is_smeared { continue }
     cut = ink.marks.find_where(mark => smear.stroke.crosses(mark.stroke)) else panic("it smeared")
-    line = ink.marks[max(0, cut - 4)..cut + 5]
+
+    // Past a corner, it's another line.
+    along = ink.marks[cut].stroke.travel().unit()
+    line = ink.marks[max(0, cut - 4)..cut + 5].filter(
+      mark => mark.stroke.travel().unit().distance_to(along) < 0.2
+    )
     for later in at + 1..min(at + 17, steps.size) {
-      // Once the guide has turned, it may lead back over the line itself.
-      if steps[later].heading().distance_to(steps[at].heading()) > 0.5 { break }
+      // The guide itself may turn, or lead back over the line.
+      heading = steps[later].heading()
+      if heading.distance_to(steps[at].heading()) > 0.5 { break }
+      if along.cross(heading) * along.cross(smear.stroke.travel()) <= 0.0 { break }
       expect not line.any(mark => ink.marks[later].stroke.crosses(mark.stroke))
     }
   }
+}
+
+test "a skid never throws the nib back over the line that it has just crossed" (seed: u32) {
+  set_time_limit(120s)
+  expect_skids_to_clear(seed)
+}
+
+test "a skid clears a line that the nib met at another angle than the guide does" {
+  expect_skids_to_clear(each(2563, 6580, 10_565))
 }

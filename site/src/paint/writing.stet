@@ -13,8 +13,10 @@ const gilding_angle = 20.0
 
 // Paints the marks as they look at the time `now`.
 pub fn paint_writing(brush: Brush, guide: Guide, marks: [Mark], now: Int, in_view: Bounds) {
-  for mark in marks {
-    if mark.is_smeared { paint_smear(brush, mark, shade_of(mark, now).color()) }
+  for at, mark in marks {
+    if not mark.is_smeared { continue }
+    skid = marks.get(at + 1) else mark
+    paint_smear(brush, mark, skid.stroke.travel(), shade_of(mark, now).color())
   }
 
   // A page has thousands of marks, and it's quickest to fill them a few dozen at a time.
@@ -94,11 +96,11 @@ fn paint_accents(brush: Brush, guide: Guide, written: Int) {
 }
 
 // A blot, with streaks and spatter in the direction of the skid.
-fn paint_smear(brush: Brush, mark: Mark, color: Str) {
+fn paint_smear(brush: Brush, mark: Mark, skid: Vector, color: Str) {
   var chance = random.new(mark.stroke.step)
   center = mark.stroke.to
   for _ in 0..16 {
-    way = Vector.at_angle(mark.stroke.travel().angle() - 65.0 * chance.float())
+    way = Vector.at_angle(skid.angle() + 65.0 * (0.5 - chance.float()))
     start = center + Vector.at_angle(360.0 * chance.float()) * 11.0
     brush.global_alpha = 0.16
     line(
