@@ -120,3 +120,15 @@ test "a skid never throws the nib back over the line that it has just crossed" (
 test "a skid clears a line that the nib met at another angle than the guide does" {
   expect_skids_to_clear(each(2563, 6580, 10_565))
 }
+
+test "leaning into the wet loop of a d doesn't slip through it" {
+  var pen = Pen()
+  for at, step in Guide(["d"]).steps[..800] {
+    pen.dip()
+
+    // The guide crosses itself at step 743.
+    _ = pen.take_step(step, none, if at < 738 { Vector {} } else { Vector { x: -6.0 } }, 0)
+  }
+
+  expect pen.ink.marks[700..].count(mark => mark.is_smeared) == 1
+}
