@@ -75,11 +75,8 @@ test "the loop of a letter is a crossing, and a stroke that doubles back isn't" 
   expect looped.join("") == "bdefghjklyz"
 }
 
-// Writes three letters in no time, so that all the ink is wet, with a hand that leans every way in
-// turn.
-fn scrawl(seed: u32) -> (List<Step>, Ink) {
-  var chance = random.new(seed)
-  steps = Guide([List.filled_by(3, _ => u8(chance.below(26)) + 'a').utf8_lossy()]).steps
+// Writes in no time, so that all the ink is wet, with a hand that leans every way in turn.
+fn scrawl(steps: [Step], edit chance: random.Rng) -> Ink {
   (start, turn) = (360.0 * chance.float(), 20.0 * chance.float() - 10.0)
   reach = 20.0 * chance.float()
   var pen = Pen()
@@ -88,11 +85,13 @@ fn scrawl(seed: u32) -> (List<Step>, Ink) {
     _ = pen.take_step(step, none, Vector.at_angle(start + turn * F64(at)) * reach, 0)
   }
 
-  (steps, pen.ink)
+  pen.ink
 }
 
 fn expect_skids_to_clear(seed: u32) {
-  (steps, ink) = scrawl(seed)
+  var chance = random.new(seed)
+  steps = Guide([List.filled_by(3, _ => u8(chance.below(26)) + 'a').utf8_lossy()]).steps
+  ink = scrawl(steps, edit chance)
   for at, smear in ink.marks {
     if not smear.is_smeared { continue }
     cut = ink.marks.find_where(mark => smear.stroke.crosses(mark.stroke)) else panic("it smeared")
@@ -131,4 +130,13 @@ test "leaning into the wet loop of a d doesn't slip through it" {
   }
 
   expect pen.ink.marks[700..].count(mark => mark.is_smeared) == 1
+}
+
+test "no hand gets round a wet loop without a smear" (seed: u32) {
+  set_time_limit(120s)
+  var chance = random.new(seed)
+  steps = Guide(["{Char("bdefghjklyz"[chance.below(11)])}"]).steps
+
+  // This leaves out the loops of the two flourishes.
+  expect scrawl(steps, edit chance).marks[500..steps.size - 300].any(mark => mark.is_smeared)
 }

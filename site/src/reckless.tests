@@ -3,6 +3,7 @@
 import random
 import ./course { Course }
 import ./folios { Folio, folios }
+import ./guide { Step }
 import ./ink { Mark }
 import ./run { Event, Run }
 import ./stroke { Stroke }
@@ -18,9 +19,21 @@ fn model_width(stroke: Stroke) -> F64 {
 
 fn model_distance(a: Vector, b: Vector) -> F64 { (a.x - b.x).hypot(a.y - b.y) }
 
-fn model_crosses(late: Stroke, early: Stroke) -> Bool {
+// A sharp corner can fall in the middle of a step, so this looks at the steps on either side of
+// one.
+fn model_turns_back(steps: [Step], at: Int) -> Bool {
+  if at < 2 { return false }
+  (a, b) = (steps[at - 2].to - steps[at - 2].from, steps[at].to - steps[at].from)
+  (a.y.atan2(a.x) - b.y.atan2(b.x)).cos() < 0.0
+}
+
+fn model_crosses(steps: [Step], late: Stroke, early: Stroke) -> Bool {
   if late.step - early.step < 16 or model_distance(late.from, early.from) > 20.0 { return false }
-  if (bearing(late) - bearing(early)).sin().abs() < 0.33 { return false }
+  if (bearing(late) - bearing(early)).sin().abs() < 0.33 {
+    for at in early.step + 1..=late.step {
+      if model_turns_back(steps, at) { return false }
+    }
+  }
 
   // How far along each stroke their lines meet.
   (a, b, gap) = (late.to - late.from, early.to - early.from, early.from - late.from)
@@ -59,7 +72,7 @@ fn Race.check_new_mark(edit self, mark: Mark) {
   area = model_width(stroke) * model_distance(stroke.from, stroke.to)
   expect F64(mark.ink) == area.round()
   expect mark.is_smeared
-    == @page.any(early => @clock < early.dries_at and model_crosses(stroke, early.stroke))
+    == @page.any(early => @clock < early.dries_at and model_crosses(steps, stroke, early.stroke))
 
   // The nib keeps to its lane, and leaves the page only between words.
   at = @page.size
