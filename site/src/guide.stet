@@ -7,8 +7,9 @@ pub const step_length = 3.0
 const line_spacing = 400.0
 
 // The guide is cut into steps of the same length, and the pen makes one stroke for each. A step
-// begins where the last one ended, except at the start of a word.
-pub data Step { from: Vector, to: Vector, line: Size }
+// begins where the last one ended, except at the start of a word. Two steps have the same `sweep`
+// unless the guide doubles back between them.
+pub data Step { from: Vector, to: Vector, line: Size, sweep: Int = 0 }
 
 pub fn Step.heading(self) -> Vector { (@to - @from).unit() }
 
@@ -130,7 +131,14 @@ fn Layout.cover(edit self, from: Vector, to: Vector) {
   while @covered >= step_length {
     @covered -= step_length
     end = to - (to - from).unit() * @covered
-    @steps.push(Step { from: @step_start, to: end, line: @lines.size })
-    @step_start = end
+    @add_step(end)
   }
+}
+
+fn Layout.add_step(edit self, end: Vector) {
+  // The last step may have been cut across the corner, so this goes by the one before it.
+  doubles_back = @steps.size >= 2 and @steps[@steps.size - 2].heading().dot(end - @step_start) < 0.0
+  sweep = (@steps.last()?.sweep else 0) + (if doubles_back { 1 } else { 0 })
+  @steps.push(Step { from: @step_start, to: end, line: @lines.size, sweep })
+  @step_start = end
 }

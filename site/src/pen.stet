@@ -37,7 +37,13 @@ pub fn Pen.twist(edit self, degrees: F64) { @angle += degrees }
 
 // The stroke that it would make on a step, if it kept its angle and its distance from the guide.
 pub fn Pen.stroke_along(self, step: Step, at: Size) -> Stroke {
-  Stroke { step: at, from: step.from + @drift, to: step.to + @drift, angle: @angle }
+  Stroke {
+    step: at,
+    sweep: step.sweep,
+    from: step.from + @drift,
+    to: step.to + @drift,
+    angle: @angle,
+  }
 }
 
 // `lean` is the drift that the hand is steering toward.

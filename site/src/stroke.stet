@@ -4,14 +4,16 @@ import ./vector { Vector }
 pub const nib_width = 24.0
 pub const hairline = 2.0
 
-// Strokes that meet at less than about 19° run along each other, as the two halves of an i do.
+// Where the guide has doubled back, strokes that meet at less than about 19° run along each other,
+// as the two halves of an i do. A loop is a crossing at any angle.
 const least_crossing_sine = 0.33
 
 // Strokes that are fewer steps apart than this make a corner, even if it has a tiny loop in it.
 const least_crossing_gap = 16
 
 // The straight movement for one step of the guide, with the nib's edge held at `angle` degrees.
-pub data Stroke { step: Size, from: Vector, to: Vector, angle: F64 }
+// `sweep` is that step's.
+pub data Stroke { step: Size, sweep: Int = 0, from: Vector, to: Vector, angle: F64 }
 
 pub fn Stroke.travel(self) -> Vector { @to - @from }
 
@@ -37,7 +39,12 @@ pub fn Stroke.crosses(self, other: Stroke) -> Bool {
   (@step - other.step).abs() >= least_crossing_gap
     and @divides(other)
     and other.divides(self)
-    and @travel().unit().cross(other.travel().unit()).abs() >= least_crossing_sine
+    and not @retraces(other)
+}
+
+fn Stroke.retraces(self, other: Stroke) -> Bool {
+  @sweep != other.sweep
+    and @travel().unit().cross(other.travel().unit()).abs() < least_crossing_sine
 }
 
 // Whether the ends of `other` are on different sides of this stroke's line. A point on the line

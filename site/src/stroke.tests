@@ -28,8 +28,13 @@ test "strokes cross only where they cut across each other" {
   expect line(5.0, -5.0, 5.0, 5.0).crosses(bar)
   expect not line(5.0, -5.0, 5.0, -1.0).crosses(bar)
   expect not line(11.0, -5.0, 11.0, 5.0).crosses(bar)
-  expect not line(0.0, -1.0, 10.0, 1.0).crosses(bar)
   expect not line(0.0, 0.0, 10.0, 0.0).crosses(bar)
+}
+
+test "a shallow cut is a crossing unless the guide has doubled back, and a steep one always is" {
+  bar = Stroke { ..line(0.0, 0.0, 10.0, 0.0), step: 100, sweep: each(0, 1) }
+  expect line(0.0, -1.0, 10.0, 1.0).crosses(bar) == (bar.sweep == 0)
+  expect line(0.0, -2.0, 10.0, 2.0).crosses(bar)
 }
 
 test "a stroke through a joint crosses just one of its two sides" {

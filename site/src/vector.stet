@@ -11,6 +11,9 @@ pub fn Vector.angle(self) -> F64 { (-@y).atan2(@x).to_degrees() }
 pub fn Vector.length(self) -> F64 { (@x * @x + @y * @y).sqrt() }
 pub fn Vector.distance_to(self, other: Vector) -> F64 { (other - self).length() }
 
+// This is negative if the two are more than a right angle apart.
+pub fn Vector.dot(self, other: Vector) -> F64 { @x * other.x + @y * other.y }
+
 // The signed area of the parallelogram that the two span.
 pub fn Vector.cross(self, other: Vector) -> F64 { @x * other.y - @y * other.x }
 
