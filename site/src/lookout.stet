@@ -41,6 +41,13 @@ pub type Advice =
   | follow
 
 pub fn advise(course: Course, run: Run, aim: Vector?) -> Advice {
+  // Whatever else is going on, a player who is held up by a gate is told what it wants.
+  claim every gate in course.gates {
+    if run.phase == :writing and gate.at == run.pen.at() and not is_open(course, gate, run.pen) {
+      result is :twist(demand, _) and demand == gate.demand
+    }
+  }
+
   match run.phase {
     :lifted => :begin_line
     :sent_back => :try_again
