@@ -54,7 +54,11 @@ pub fn Course.length(self) -> Int { @guide.steps.size }
 pub fn Course.has_well(self, at: Int) -> Bool { @legs.any(leg => leg.from == at) }
 
 // The gate on this step, or else the first one after it.
-pub fn Course.next_gate(self, at: Int) -> Gate? { @gates.first_where(gate => gate.at >= at) }
+pub fn Course.next_gate(self, at: Int) -> Gate? {
+  claim every gate in @gates { gate.at != at or result == gate }
+
+  @gates.first_where(gate => gate.at >= at)
+}
 
 pub fn Course.gate_on(self, at: Int) -> Gate? {
   claim (result is none) == every gate in @gates { gate.at != at }

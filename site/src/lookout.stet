@@ -13,6 +13,8 @@ pub data WetCrossing { at: Int, place: Vector, wait: Int }
 
 // The first wet ink that the pen will cross if it holds its line.
 pub fn wet_crossing(course: Course, run: Run) -> WetCrossing? {
+  claim if result is some(crossing) { crossing.at >= run.pen.at() }
+
   for at in run.pen.at()..min(run.pen.at() + sight, course.length()) {
     stroke = run.pen.stroke_along(course.guide.steps[at], at)
     if run.pen.ink.wet_until(stroke, run.now) is some(dry_at) {
@@ -59,7 +61,10 @@ pub fn advise(course: Course, run: Run, aim: Vector?) -> Advice {
 }
 
 fn advise_writer(course: Course, run: Run, aim: Vector?) -> Advice {
-  if run.pen.skid > 0 { return :skidding }
+  // A skid can't end while a gate holds the nib.
+  if run.pen.skid > 0 {
+    return twist_for_gate(course, run.pen, run.pen.at()) else :skidding
+  }
 
   // A gate that's beyond some wet ink can wait its turn.
   crossing = wet_crossing(course, run)
