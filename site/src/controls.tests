@@ -84,3 +84,18 @@ test "a twist key that's let go while the help is open doesn't stay held" {
   wait(400ms)
   expect player.color_of(gate) == shut
 }
+
+// The first gate turns green once the nib has been twisted clockwise for 400 ms.
+fn is_gate_open(player: Player) -> Bool {
+  player.color_of(player.beside(player.course.gates[0].at + 1, distance: 12.0)).g == 138
+}
+
+test "a twist key goes on twisting when the mouse leaves its button" {
+  set_time_limit(120s)
+  player = start_first_folio()
+  player.tab.hover("Twist clockwise")
+  player.tab.key_down("d")
+  player.point_at(player.beside(0))
+  wait(400ms)
+  expect is_gate_open(player)
+}
