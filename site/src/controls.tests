@@ -99,3 +99,16 @@ test "a twist key goes on twisting when the mouse leaves its button" {
   wait(400ms)
   expect is_gate_open(player)
 }
+
+test "the nib twists just while its key or its button is held, whichever was let go" {
+  set_time_limit(120s)
+  (keeps_key, keeps_button) = (each(false, true), each(false, true))
+  player = start_first_folio()
+  player.tab.hover("Twist clockwise")
+  player.tab.pointer_down()
+  player.tab.key_down("d")
+  if not keeps_key { player.tab.key_up("d") }
+  if not keeps_button { player.tab.pointer_up() }
+  wait(400ms)
+  expect is_gate_open(player) == (keeps_key or keeps_button)
+}
