@@ -25,14 +25,18 @@ table control_of(code: Str) -> Control? {
 
 data Pointer { id: Int, pixel: Vector, is_finger: Bool }
 
-var held = Set<Control>()
+// A control can be held by its key and by its button at once, and each lets go only for itself.
+pub type Holder = keyboard | button
+
+var held = Set<(Control, Holder)>()
 var pointer: Pointer? = none
 
 // How far the wheel has asked the nib to turn, and it hasn't yet.
 var wheel_turn = 0.0
 
-pub fn hold(control: Control) { @held.add(control) }
-pub fn release(control: Control) { @held.swap_remove(control) }
+pub fn hold(control: Control, holder: Holder) { @held.add((control, holder)) }
+pub fn release(control: Control, holder: Holder) { @held.swap_remove((control, holder)) }
+fn is_held(control: Control) -> Bool { Holder.all.any(holder => @held.has((control, holder))) }
 
 pub fn nudge(control: Control) {
   @wheel_turn += if control == :clockwise { -15.0 } else { 15.0 }
@@ -43,7 +47,7 @@ pub fn press_key(event: KeyEvent) {
   control = control_of(event.code) else return
   event.prevent_default()
   if event.repeat { return }
-  hold(control)
+  hold(control, :keyboard)
   if control is :left | :right | :up | :down {
     @pointer = none
     game.take_up_pen()
@@ -51,7 +55,7 @@ pub fn press_key(event: KeyEvent) {
 }
 
 pub fn release_key(event: KeyEvent) {
-  if control_of(event.code) is some(control) { release(control) }
+  if control_of(event.code) is some(control) { release(control, :keyboard) }
 }
 
 // The first finger on the page steers, and any others are ignored.
@@ -89,7 +93,7 @@ pub fn turn_wheel(event: PointerEvent) {
 task rest_when_away {
   loop {
     await Window.wait_for(["blur"])
-    @held = Set<Control>()
+    @held.clear()
     game.pause()
   }
 }
@@ -98,7 +102,7 @@ task rest_when_away {
 task let_go_between_races {
   restart on game.screen
 
-  @held = Set<Control>()
+  @held.clear()
 }
 
 // Where on the page the player is steering to.
@@ -117,5 +121,5 @@ pub fn take_twist(time: F64) -> F64 {
 }
 
 fn axis(less: Control, more: Control) -> F64 {
-  (if @held.has(more) { 1.0 } else { 0.0 }) - (if @held.has(less) { 1.0 } else { 0.0 })
+  (if is_held(more) { 1.0 } else { 0.0 }) - (if is_held(less) { 1.0 } else { 0.0 })
 }

@@ -70,10 +70,10 @@ pub view BottomBar() {
 view TwistButton(control: Control, children: view()) {
   <button
     aria-label="Twist {control.name}"
-    on.pointerdown={controls.hold(control)}
-    on.pointerup={controls.release(control)}
-    on.pointerleave={controls.release(control)}
-    on.pointercancel={controls.release(control)}
+    on.pointerdown={controls.hold(control, :button)}
+    on.pointerup={controls.release(control, :button)}
+    on.pointerleave={controls.release(control, :button)}
+    on.pointercancel={controls.release(control, :button)}
     on.contextmenu={event.prevent_default()}
     on.click={if event.click_count == 0 { controls.nudge(control) }}
   >
