@@ -53,6 +53,10 @@ fn plain_letters(typed: Str) -> Text {
 
 expect verse_of("  Café au LAIT, s'il vous plaît!") == ["cafe au lait", "sil vous", "plait"]
 expect verse_of("Anne-Marie Weiß") == ["anne marie", "weiss"]
+expect verse_of("Søren Łódź Işık Æsop Þórður") == ["soren lodz", "isik aesop", "thordur"]
+expect verse_of("𝐇ello") == ["hello"]
+expect verse_of("ink–well,nib") == ["ink well nib"]
+expect verse_of("it´s it’s itʼs") == ["its its its"]
 expect verse_of("2027 ?") fails Problem.no_letters
 expect verse_of("calligraphers") fails Problem.long_word
 expect verse_of("calligrapher calligrapher calligrapher a") fails Problem.too_many_words
