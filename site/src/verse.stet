@@ -65,3 +65,24 @@ test "a link gives a friend the same lines" (typed: Text) {
   lines = verse_of(typed) catch _ { return }
   expect verse_of(lines.join(" ").replace(" ", "-")) == lines
 }
+
+fn characters_where(is_wanted: fn(Char) -> Bool) -> List<Char> {
+  List.filled_by(0x2_0000, code => code).filter_map(code => Char.of(code)).filter(is_wanted)
+}
+
+// A modifier letter, such as the ʻ in Hawaiʻi, is more like an accent.
+test "every letter is either written or refused, and never left out" {
+  for letter in characters_where(
+    it => unicode.is_letter(it) and unicode.category(it) != :modifier_letter
+  ) {
+    lines = verse_of("a{letter}") catch _ { continue }
+    expect lines != ["a"]
+  }
+}
+
+test "punctuation parts two words, unless it's an apostrophe or the dot in col·lecció" {
+  for mark in characters_where(it => unicode.category(it).label.starts_with("P")) {
+    is_inside_word = mark is '\'' | '‘' | '’' | '＇' | '·' | '\u{387}'
+    expect verse_of("a{mark}b") == [if is_inside_word { "ab" } else { "a b" }]
+  }
+}
