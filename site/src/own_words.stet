@@ -16,6 +16,7 @@ fn read_words(typed: Str) -> Reading {
 fn explain(problem: Problem) -> Text {
   match problem {
     :no_letters => "Type a few words, in the letters a to z."
+    :unknown_letter => "The scribe knows only the letters a to z, with or without accents."
     :long_word => "A word can have up to {longest_line} letters."
     :too_many_words => "That won't fit on {most_lines} lines of {longest_line} letters."
   }

@@ -15,6 +15,8 @@ test "the form says what's wrong with the words, or how they'll be set" {
   tab.type(field, "incomprehensible")
   tab.press("enter")
   expect tab.texts(note) == ["A word can have up to 12 letters."]
+  tab.type(field, "dear Иван")
+  expect tab.texts(note) == ["The scribe knows only the letters a to z, with or without accents."]
   tab.type(field, "Happy birthday, Zoë?")
   expect tab.texts(note) == ["It will read: happy / birthday zoe"]
   tab.click("Rule the page")

@@ -4,7 +4,7 @@ import unicode
 pub const most_lines = 3
 pub const longest_line = 12
 
-pub type Problem = no_letters | long_word | too_many_words
+pub type Problem = no_letters | unknown_letter | long_word | too_many_words
 
 spec fn is_plain(text: Str) -> Bool {
   every byte in text.bytes { byte is 'a'..='z' | ' ' }
@@ -37,18 +37,39 @@ pub fn verse_of(typed: Str) -> List<Text> {
   lines
 }
 
-// Letters lose their case and their accents. Spaces and hyphens part words, and the rest is
-// dropped.
+// Letters lose their case and their accents. Spaces, punctuation and symbols part words, except for
+// the marks that go inside one. Digits are dropped.
 fn plain_letters(typed: Str) -> Text {
-  claim is_plain(result)
+  claim if succeeds { is_plain(result) }
 
+  // Some keyboards give ´ for an apostrophe, and it would come apart as a space and an accent.
+  parts = unicode.nfkd(typed.replace("´", "'"))
   var letters = ""
-  for char in unicode.nfkd(unicode.fold_full(typed)).chars {
-    if char is 'a'..='z' { letters.push_char(char) }
-    if char.is_space() or char == '-' { letters.push(' ') }
+  for char in unicode.fold_full(parts).chars {
+    match char {
+      'a'..='z' => letters.push_char(char)
+      '\'' | '‘' | '’' | '`' | '·' => {}
+      _ if char.is_space() or unicode.is_punctuation_or_symbol(char) => letters.push(' ')
+      _ if unicode.is_letter(char) and unicode.category(char) != :modifier_letter =>
+        letters.add(spelling_of(char) else fail Problem.unknown_letter)
+      else => {}
+    }
   }
 
   letters
+}
+
+// These aren't a plain letter with an accent, as far as Unicode is concerned.
+table spelling_of(letter: Char) -> Str? {
+  'æ'        => "ae"
+  'ð' or 'đ' => "d"
+  'ħ'        => "h"
+  'ı'        => "i"
+  'ł'        => "l"
+  'ø'        => "o"
+  'œ'        => "oe"
+  'þ'        => "th"
+  else       => none
 }
 
 expect verse_of("  Café au LAIT, s'il vous plaît!") == ["cafe au lait", "sil vous", "plait"]
@@ -57,6 +78,7 @@ expect verse_of("Søren Łódź Işık Æsop Þórður") == ["soren lodz", "isik
 expect verse_of("𝐇ello") == ["hello"]
 expect verse_of("ink–well,nib") == ["ink well nib"]
 expect verse_of("it´s it’s itʼs") == ["its its its"]
+expect verse_of("dear Иван") fails Problem.unknown_letter
 expect verse_of("2027 ?") fails Problem.no_letters
 expect verse_of("calligraphers") fails Problem.long_word
 expect verse_of("calligrapher calligrapher calligrapher a") fails Problem.too_many_words
@@ -70,11 +92,14 @@ fn characters_where(is_wanted: fn(Char) -> Bool) -> List<Char> {
   List.filled_by(0x2_0000, code => code).filter_map(code => Char.of(code)).filter(is_wanted)
 }
 
-// A modifier letter, such as the ʻ in Hawaiʻi, is more like an accent.
+// Unicode calls these letters: modifiers, such as the ʻ in Hawaiʻi, and Arabic's lone vowel marks.
+fn is_accent(char: Char) -> Bool {
+  unicode.category(char) == :modifier_letter
+    or Int(char) is 0xfc5e..=0xfc63 | 0xfcf2..=0xfcf4 | 0xfe70..=0xfe7f
+}
+
 test "every letter is either written or refused, and never left out" {
-  for letter in characters_where(
-    it => unicode.is_letter(it) and unicode.category(it) != :modifier_letter
-  ) {
+  for letter in characters_where(it => unicode.is_letter(it) and not is_accent(it)) {
     lines = verse_of("a{letter}") catch _ { continue }
     expect lines != ["a"]
   }
