@@ -90,6 +90,10 @@ pub fn Run.take_up_pen(edit self) {
   claim identical(@pen.ink, old @pen.ink)
   claim if old @phase is :dry(_) | :finished { identical(self, old self) }
 
+  // A waiting pen can always be taken up, and that forgives nothing.
+  claim if old @is_waiting() { @phase == :writing } else { @phase == old @phase }
+  claim identical(self, Run { ..old self, phase: @phase })
+
   if @is_waiting() { @phase = :writing }
 }
 
@@ -99,11 +103,18 @@ pub fn Run.pause(edit self) {
   // A pause is no way out of being sent back, and doesn't reopen a finished page.
   claim if old @phase is :dry(_) | :finished { identical(self, old self) }
 
+  // A writing pen can always be paused, and that changes nothing else.
+  claim if old @phase == :writing { @phase == :paused } else { @phase == old @phase }
+  claim identical(self, Run { ..old self, phase: @phase })
+
   if @phase == :writing { @phase = :paused }
 }
 
 pub fn Run.twist(edit self, degrees: F64) {
   claim identical(@pen.ink, old @pen.ink)
+
+  // It's no way out of a skid, and leaves the clocks alone.
+  claim @pen.skid == old @pen.skid and identical(self, Run { ..old self, pen: @pen })
 
   if @phase != :paused { @pen.twist(degrees) }
 }
@@ -112,6 +123,11 @@ pub fn Run.twist(edit self, degrees: F64) {
 pub fn Run.advance(edit self, course: Course, aim: Vector?, time: F64) -> List<Event> {
   claim @follows_from(old self, course)
   claim if old @phase == :paused { identical(self, old self) }
+
+  // However long a pen waits, or a finished page is admired, it costs nothing.
+  claim if old @is_waiting() or old @phase == :finished {
+    identical(self, Run { ..old self, now: @now, part_tick: @part_tick })
+  }
 
   var events = List<Event>()
   if @phase == :paused { return events }
