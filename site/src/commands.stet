@@ -65,7 +65,7 @@ pub view Help() {
       </Rule>
       <Rule name="Wet ink.">
         "Crossing blue ink makes you skid, and spills up to half a drop. Hairlines dry soonest, so "
-        "go into a loop thin."
+        "go into a loop thin. Going back along a wet stem is safe, but cutting across it smears."
       </Rule>
       <Rule name="Wells.">
         "They're spaced by what the trial pen used, and that's the ghost you race. Run dry, and you "

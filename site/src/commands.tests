@@ -1,5 +1,5 @@
 import test_tabs { css, role, wait }
-import ./player { start_first_folio }
+import ./player { open_game, start_first_folio }
 
 with test_tabs
 
@@ -29,6 +29,14 @@ test "asking for help pauses the race" {
   wait(1s)
   player.tab.click("Close")
   expect player.figures()[0] == "0.0 s" and player.advice().starts_with("Paused")
+}
+
+test "the help says which touches of wet ink smear" {
+  set_time_limit(120s)
+  tab = open_game()
+  tab.click("How to play")
+  rule = css(".help p", showing: "Wet ink.")
+  expect tab.has_text(rule, "Going back along a wet stem is safe, but cutting across it smears.")
 }
 
 test "starting over wipes the page, and leaving it half written records nothing" {
