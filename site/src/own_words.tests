@@ -25,6 +25,29 @@ test "the form says what's wrong with the words, or how they'll be set" {
   expect tab.count(role(:dialog)) == 0
 }
 
+test "words with a number are refused, whether they're typed or in a link" {
+  set_time_limit(120s)
+  tab = open_game()
+  (field, note) = ("What shall the page say?", css("dialog p"))
+  tab.click("Your own words")
+  for words in ["Happy 40th", "2027", "x²", "½ cup", "٣ cats", "calligraphers 2"] {
+    tab.type(field, words)
+    expect tab.texts(note) == ["The scribe writes no numbers. Spell them out."]
+    expect tab.is_disabled("Rule the page")
+  }
+
+  tab.type(field, "dear Иван 3")
+  expect tab.texts(note) == ["The scribe knows only the letters a to z, with or without accents."]
+  tab.type(field, "Happy fortieth")
+  expect tab.texts(note) == ["It will read: happy / fortieth"]
+  tab.type(field, "Henry Ⅷ")
+  expect tab.texts(note) == ["It will read: henry viii"]
+
+  tab.visit("/?words=happy-40th")
+  expect tab.is_visible("The words in that link can't be written.")
+  expect tab.is_visible("Take up the pen")
+}
+
 test "a link opens its page, which can be written, saved and sent on, and leaves no record" {
   set_time_limit(5m)
   tab = open_game("/?words=O-i")
