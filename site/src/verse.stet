@@ -21,6 +21,11 @@ pub fn verse_of(typed: Str) -> List<Text> {
     every line in result { line.size >= 1 and line[0] != ' ' and is_plain(line) }
   }
 
+  // No digit of any script is passed over.
+  claim if succeeds {
+    not typed.chars.any(char => unicode.category(char) == :decimal_number)
+  }
+
   letters = plain_letters(typed)
   var lines = List<Text>()
   for word in letters.words() {
@@ -92,9 +97,10 @@ fn characters_where(is_wanted: fn(Char) -> Bool) -> List<Char> {
   List.filled_by(0x2_0000, code => code).filter_map(code => Char.of(code)).filter(is_wanted)
 }
 
-// Unicode calls these letters: modifiers, such as the ʻ in Hawaiʻi, and Arabic's lone vowel marks.
+// Unicode calls these letters: lone accents and apostrophes, such as the ʻ in Hawaiʻi, and then
+// Arabic's lone vowel marks.
 fn is_accent(char: Char) -> Bool {
-  unicode.category(char) == :modifier_letter
+  Int(char) is 0x2b9..=0x2d1 | 0x2ec | 0x2ee | 0x374 | 0xff9e | 0xff9f | 0x10781 | 0x10782
     or Int(char) is 0xfc5e..=0xfc63 | 0xfcf2..=0xfcf4 | 0xfe70..=0xfe7f
 }
 
@@ -102,6 +108,13 @@ test "every letter is either written or refused, and never left out" {
   for letter in characters_where(it => unicode.is_letter(it) and not is_accent(it)) {
     lines = verse_of("a{letter}") catch _ { continue }
     expect lines != ["a"]
+  }
+}
+
+test "every number is refused, unless it's a Roman numeral that can be written in letters" {
+  for number in characters_where(it => unicode.category(it).label.starts_with("N")) {
+    lines = verse_of("a{number}") catch _ { continue }
+    expect number is 'Ⅰ'..='ⅿ' and lines != ["a"]
   }
 }
 
