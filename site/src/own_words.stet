@@ -17,6 +17,7 @@ fn explain(problem: Problem) -> Text {
   match problem {
     :no_letters => "Type a few words, in the letters a to z."
     :unknown_letter => "The scribe knows only the letters a to z, with or without accents."
+    :number => "The scribe writes no numbers. Spell them out."
     :long_word => "A word can have up to {longest_line} letters."
     :too_many_words => "That won't fit on {most_lines} lines of {longest_line} letters."
   }

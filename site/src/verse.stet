@@ -4,10 +4,20 @@ import unicode
 pub const most_lines = 3
 pub const longest_line = 12
 
-pub type Problem = no_letters | unknown_letter | long_word | too_many_words
+pub type Problem = no_letters | unknown_letter | number | long_word | too_many_words
 
 spec fn is_plain(text: Str) -> Bool {
   every byte in text.bytes { byte is 'a'..='z' | ' ' }
+}
+
+// It's opaque to keep the prover out of Unicode's tables.
+spec fn is_any_digit(char: Char) -> Bool {
+  opaque
+  unicode.category(char) == :decimal_number
+}
+
+spec fn has_digit(text: Str) -> Bool {
+  any char in text.chars { is_any_digit(char) }
 }
 
 pub fn verse_of(typed: Str) -> List<Text> {
@@ -22,9 +32,7 @@ pub fn verse_of(typed: Str) -> List<Text> {
   }
 
   // No digit of any script is passed over.
-  claim if succeeds {
-    not typed.chars.any(char => unicode.category(char) == :decimal_number)
-  }
+  claim if succeeds { not has_digit(typed) }
 
   letters = plain_letters(typed)
   var lines = List<Text>()
@@ -42,20 +50,41 @@ pub fn verse_of(typed: Str) -> List<Text> {
   lines
 }
 
-// Letters lose their case and their accents. Spaces, punctuation and symbols part words, except for
-// the marks that go inside one. Digits are dropped.
+// The first character that can't be written gives the reason.
 fn plain_letters(typed: Str) -> Text {
+  claim if succeeds { is_plain(result) }
+  claim if succeeds { not has_digit(typed) }
+
+  var letters = ""
+  for char in typed.chars {
+    invariant has_digit(typed) == has_digit(_rest)
+
+    if unicode.category(char) is :decimal_number | :other_number { fail Problem.number }
+    letters.add(plain_form(char))
+  }
+
+  letters
+}
+
+// Letters lose their case and their accents. Spaces, punctuation and symbols part words, except for
+// the marks that go inside one. A character may come apart as letters, as Ⅷ does, or have a number
+// in it, as ㎡ does.
+fn plain_form(typed: Char) -> Text {
   claim if succeeds { is_plain(result) }
 
   // Some keyboards give ´ for an apostrophe, and it would come apart as a space and an accent.
-  parts = unicode.nfkd(typed.replace("´", "'"))
+  if typed == '´' { return "" }
   var letters = ""
-  for char in unicode.fold_full(parts).chars {
+  for char in unicode.fold_full(unicode.nfkd("{typed}")).chars {
     match char {
       'a'..='z' => letters.push_char(char)
       '\'' | '‘' | '’' | '`' | '·' => {}
       _ if char.is_space() or unicode.is_punctuation_or_symbol(char) => letters.push(' ')
-      _ if unicode.is_letter(char) and unicode.category(char) != :modifier_letter =>
+      _ if unicode.category(char) is :decimal_number | :letter_number | :other_number =>
+        fail Problem.number
+      // Unicode calls these letters, but they're lone accents and apostrophes.
+      '\u{2b9}'..='\u{2ee}' => {}
+      _ if unicode.is_letter(char) =>
         letters.add(spelling_of(char) else fail Problem.unknown_letter)
       else => {}
     }
@@ -84,7 +113,12 @@ expect verse_of("𝐇ello") == ["hello"]
 expect verse_of("ink–well,nib") == ["ink well nib"]
 expect verse_of("it´s it’s itʼs") == ["its its its"]
 expect verse_of("dear Иван") fails Problem.unknown_letter
-expect verse_of("2027 ?") fails Problem.no_letters
+expect verse_of("dear Иван 3") fails Problem.unknown_letter
+expect verse_of("3 dear Иван") fails Problem.number
+expect verse_of("one ㎡") fails Problem.number
+expect verse_of("2027 ?") fails Problem.number
+expect verse_of("calligrapher calligrapher calligrapher a 1") fails Problem.number
+expect verse_of("… ?") fails Problem.no_letters
 expect verse_of("calligraphers") fails Problem.long_word
 expect verse_of("calligrapher calligrapher calligrapher a") fails Problem.too_many_words
 
