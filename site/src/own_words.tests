@@ -86,6 +86,19 @@ test "a link opens its page, which can be written, saved and sent on, and leaves
   expect saved.color_of(flourish).b <= 50
 }
 
+test "a link lets go once the player has left its page" {
+  set_time_limit(120s)
+  tab = open_game("/?words=hello")
+  tab.press("backspace")
+  tab.reload()
+  expect tab.is_visible(role(:img, "A page that reads: hello"))
+  tab.click("All pages")
+  expect tab.address() == "/"
+  tab.click("Take up the pen")
+  tab.reload()
+  expect tab.is_visible("Take up the pen")
+}
+
 test "a link with no words that can be written leads to the list" {
   set_time_limit(120s)
   tab = open_game("/?words=123")
