@@ -84,6 +84,10 @@ test "a link opens its page, which can be written, saved and sent on, and leaves
   flourish = ending.max_by(mark => mark.ink)?.stroke.from else panic("it has marks")
   expect color_on_sheet(tab, player.course, flourish).b > 140
   expect saved.color_of(flourish).b <= 50
+
+  expect tab.address() == "/?words=O-i"
+  tab.click("All pages")
+  expect tab.address() == "/"
 }
 
 test "a link lets go once the player has left its page" {
@@ -97,6 +101,28 @@ test "a link lets go once the player has left its page" {
   tab.click("Take up the pen")
   tab.reload()
   expect tab.is_visible("Take up the pen")
+}
+
+test "the list's address has no words, and has lost nothing else or added to the history" {
+  set_time_limit(120s)
+  (link, rest) = each(
+    ("/?words=hello", "/"),
+    ("/?from=ann&words=hello&to=bo#top", "/?from=ann&to=bo#top"),
+    ("/?words=hello&w%6Frds=again", "/"),
+    ("/?words=happy-40th", "/"),
+    ("/?words=", "/"),
+  )
+  tab = open_game("/?earlier")
+  tab.visit(link)
+  if tab.is_visible("All pages") {
+    tab.click("Start over")
+    expect tab.address() == link
+    tab.click("All pages")
+  }
+
+  expect tab.is_visible("Take up the pen") and tab.address() == rest
+  tab.back()
+  expect tab.address() == "/?earlier"
 }
 
 test "a link with no words that can be written leads to the list" {
