@@ -51,6 +51,15 @@ task follow_link {
     :fits(lines) => game.begin(own_folio(lines))
     :refused(_) => toasts.show("The words in that link can't be written.", kind: :warning)
   }
+
+  await until game.screen == :choosing
+  drop_words_from_address()
+}
+
+fn drop_words_from_address() {
+  address = URL.parse(window.location.href) else panic("the page's own address is a URL")
+  address.search_params.delete("words")
+  router.replace(safe_href(address.href) else panic("the page's own address is safe"))
 }
 
 pub action copy_link(folio: Folio) {
