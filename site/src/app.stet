@@ -25,7 +25,7 @@ view Page() {
   >
     match game.screen {
       :choosing => <Contents/>
-      :admiring => <Results/>
+      :admiring => if game.admired is some(page) { <Results page={page}/> }
       :racing => {
         <TopBar><RaceTools/></TopBar>
         <BottomBar/>

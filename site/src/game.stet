@@ -3,7 +3,8 @@ import storage
 import ./course { Course }
 import ./folios { Folio, folios }
 import ./lookout { Advice, advise }
-import ./records { Records, score_of }
+import ./manuscript { Manuscript }
+import ./records { Records }
 import ./run { Event, Run }
 import ./vector { Vector }
 
@@ -20,10 +21,13 @@ pub var advice = Advice.begin_line
 var has_begun = false
 pub var demonstration_time = 0.0
 
-pub live screen = match @run.phase {
-  _ if not @has_begun => Screen.choosing
-  :finished => Screen.admiring
-  else => Screen.racing
+// The finished page that's on the desk.
+pub var admired: Manuscript? = none
+
+pub live screen = match @admired {
+  some(_) => Screen.admiring
+  none if @has_begun => Screen.racing
+  none => Screen.choosing
 }
 
 live saved = storage.slot("records", Records {})
@@ -36,6 +40,7 @@ fn lay_out(folio: Folio) {
   if folio != @course.folio { @course = Course(folio) }
   @run = Run()
   @advice = :begin_line
+  @admired = none
 }
 
 pub fn begin(folio: Folio) {
@@ -63,7 +68,7 @@ pub fn advance(time: F64, aim: Vector?, twist: F64) -> List<Event> {
   @run.twist(twist)
   events = @run.advance(@course, aim, time)
   @advice = advise(@course, @run, aim)
-  if events.has(:finished) and not @course.folio.is_own() { save_score() }
+  if events.has(:finished) { finish() }
   events
 }
 
@@ -77,7 +82,8 @@ pub fn is_at_rest() -> Bool {
   }
 }
 
-fn save_score() {
-  (numeral, score) = (@course.folio.numeral, score_of(@course, @run))
-  @saved.change(it => it.add(numeral, score))
+fn finish() {
+  page = Manuscript(@course, @run)
+  if not @course.folio.is_own() { @saved.change(it => it.add(page.numeral, page.score)) }
+  @admired = page
 }

@@ -3,6 +3,7 @@ import browser
 import widgets/toasts
 import ./camera { Camera }
 import ./game
+import ./ink { Mark }
 import ./paint/brush { look_through }
 import ./paint/scene { paint_page }
 import ./paint/sheet { sheet_of }
@@ -10,11 +11,11 @@ import ./vector { Vector }
 
 const picture_width = 2400.0
 
-pub action save_picture() {
+pub action save_picture(marks: List<Mark>) {
   skip if running
 
   name = "{game.course.folio.title().replace(" ", "-")}.png"
-  if await painted_sheet().blob("image/png") is some(picture) {
+  if await painted_sheet(marks).blob("image/png") is some(picture) {
     Files.download(File([picture], name, type: "image/png"))
   } else {
     toasts.show("This browser couldn't make the picture.", kind: :error)
@@ -22,7 +23,7 @@ pub action save_picture() {
 }
 
 // The whole sheet, as it will look when all its ink is dry.
-fn painted_sheet() -> HTMLCanvasElement {
+fn painted_sheet(marks: [Mark]) -> HTMLCanvasElement {
   sheet = sheet_of(game.course.guide)
   size = Vector { x: picture_width, y: picture_width * sheet.height() / sheet.width() }
   canvas = document.create_element("canvas")
@@ -30,6 +31,6 @@ fn painted_sheet() -> HTMLCanvasElement {
   canvas.height = size.y.floor()
   brush = canvas.get_context("2d") else panic("a new canvas has a 2D context")
   look_through(brush, Camera.fitting(sheet, size), 1.0)
-  paint_page(brush, game.course.guide, game.run.pen.ink.marks, Int.max_value(), sheet)
+  paint_page(brush, game.course.guide, marks, Int.max_value(), sheet)
   canvas
 }

@@ -5,9 +5,10 @@ import ./figures { seconds }
 import ./folios { Folio, folios }
 import ./game
 import ./keepsake
+import ./manuscript { Manuscript }
 import ./own_words { OwnWords }
 import ./race_bars { Figure, InkSum }
-import ./records { Seal, score_of }
+import ./records { Seal }
 
 pub view Contents() {
   var is_composing = false
@@ -62,21 +63,19 @@ view WaxSeal(seal: Seal, is_won: Bool) {
   </span>
 }
 
-pub view Results() {
-  live score = score_of(game.course, game.run)
-
+pub view Results(page: Manuscript) {
   <section class="panel results">
     <h1>"The page is written"</h1>
     <dl class="figures">
-      <Figure name="Your time" value={seconds(@score.time)}/>
-      <Figure name="The trial pen" value={seconds(game.course.trial.total_time())}/>
-      <Figure name="Smears" value="{game.run.pen.ink.smears()}"/>
-      <Figure name="Ran dry" value="{game.run.times_dry}"/>
+      <Figure name="Your time" value={seconds(page.score.time)}/>
+      <Figure name="The trial pen" value={seconds(page.trial_time)}/>
+      <Figure name="Smears" value="{page.smears()}"/>
+      <Figure name="Ran dry" value="{page.times_dry}"/>
     </dl>
-    <InkSum/>
+    <InkSum sum={page.ledger} drops={page.drops_taken}/>
     <ul class="seals">
       for seal in Seal.all {
-        is_won = @score.seals.has(seal)
+        is_won = page.score.seals.has(seal)
         <li class.earned={is_won}>
           <WaxSeal seal={seal} is_won={is_won}/>
           <b>{seal.title}</b>
@@ -92,7 +91,9 @@ pub view Results() {
         "Copy a link for a friend"
       </button>
     }
-    <button on.click={keepsake.save_picture()}><Icon name={icons.download}/>"Save the page"</button>
+    <button on.click={keepsake.save_picture(page.marks)}>
+      <Icon name={icons.download}/>"Save the page"
+    </button>
     <div class="choices">
       <button on.click={game.start_over()}>"Write it again"</button>
       <button on.click={game.leave()}>"All pages"</button>

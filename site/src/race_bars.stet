@@ -1,7 +1,7 @@
 // The bars above and below the page during a race.
 import icons { Icon }
 import ./controls { Control }
-import ./figures { lead_over, ledger_of, seconds, tenths }
+import ./figures { Ledger, lead_over, ledger_of, seconds, tenths }
 import ./game
 import ./ink { drops_per_nib }
 import ./lookout { Advice }
@@ -20,7 +20,7 @@ pub view TopBar(children: view()) {
           </span>
         }
       </div>
-      <InkSum/>
+      <InkSum sum={@ledger} drops={game.run.pen.ink.drops_taken}/>
     </div>
     <dl class="figures">
       <Figure name="Time" value={seconds(game.run.elapsed)}/>
@@ -35,10 +35,9 @@ pub view Figure(name: Str, value: Str) {
   <div><dt>{name}</dt><dd>{value}</dd></div>
 }
 
-pub view InkSum() {
+pub view InkSum(sum: Ledger, drops: Int) {
   <p class="ink-sum">
-    "{tenths(@ledger.in_nib)} in the nib + {tenths(@ledger.on_page)} on the page = "
-    "{game.run.pen.ink.drops_taken} drops"
+    "{tenths(sum.in_nib)} in the nib + {tenths(sum.on_page)} on the page = {drops} drops"
   </p>
 }
 
