@@ -1,9 +1,14 @@
-// A finished page, with all that's shown of it.
+// A finished page, with all that's shown of it, and the bytes that it's kept as.
+import bytes { Bytes }
+import crc { crc32 }
 import ./course { Course }
 import ./figures { Ledger, ledger_of }
+import ./folios { Folio, folios, own_folio }
+import ./guide { Guide }
 import ./ink { Mark, specks_per_drop }
 import ./records { Score, score_of }
 import ./run { Run }
+import ./verse { verse_of }
 
 // `numeral` and `lines` are its folio's. Times are in milliseconds.
 pub type Manuscript {
@@ -22,6 +27,8 @@ pub type Manuscript {
     < @marks.sum(mark => Int(mark.ink) + mark.spill) * 10
     <= @ledger.on_page * specks_per_drop
 
+Manuscript is Bytes
+
 pub fn Manuscript.new(course: Course, run: Run) -> Manuscript {
   require run.phase == :finished
 
@@ -38,3 +45,38 @@ pub fn Manuscript.new(course: Course, run: Run) -> Manuscript {
 }
 
 pub fn Manuscript.smears(self) -> Int { @marks.count(mark => mark.is_smeared) }
+
+pub fn Manuscript.folio(self) -> Folio {
+  folios.first_where(folio => folio.numeral == @numeral) else own_folio(@lines)
+}
+
+// A checksum comes first, since a damaged stroke would read as some other stroke.
+pub fn Manuscript.packed(self) -> List<u8> {
+  contents = bytes.encode(self)
+  var packed = List<u8>()
+  packed.put_be32(crc32(0, contents))
+  packed.extend(contents)
+  packed
+}
+
+fn unpacked(packed: [u8]) -> Manuscript? {
+  checksum = try packed.be32(0)
+  if checksum != crc32(0, packed[4..]) { return none }
+  bytes.try_decode<Manuscript>(packed[4..])
+}
+
+// The page that these bytes hold, if it belongs under this numeral and can be laid out.
+pub fn read_manuscript(packed: [u8], numeral: Str) -> Manuscript? {
+  page = try unpacked(packed)
+  if page.numeral == numeral and page.fits_its_folio() { page } else { none }
+}
+
+fn Manuscript.fits_its_folio(self) -> Bool {
+  lines = if @folio().is_own() {
+    verse_of(@lines.join(" ")) catch _ { return false }
+  } else {
+    @folio().lines
+  }
+
+  @lines == lines and @marks.size == Guide(lines).steps.size
+}

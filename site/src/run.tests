@@ -15,7 +15,7 @@ fn just_ahead(run: Run, course: Course) -> Vector {
 fn hold_at(edit run: Run, angle: F64) { run.twist(turn_between(run.pen.angle, angle)) }
 
 // Plays with the trial pen's angles, for up to five minutes.
-fn play(course: Course, minds_wet_ink: Bool) -> (Run, List<Event>) {
+pub fn play(course: Course, minds_wet_ink: Bool) -> (Run, List<Event>) {
   var run = Run(), events = List<Event>()
   while run.phase != :finished and run.now < 300_000 {
     run.take_up_pen()
