@@ -109,15 +109,31 @@ canvas { grid-area: stage; width: 100%; height: 100% }
 .choices { display: flex; gap: 0.5rem }
 .choices > :not(.icon) { flex: 1 }
 
-.folios button {
+.folios li { border-bottom: 1px solid #ffffff1a }
+
+.folios .folio {
   display: grid;
-  grid-template-columns: 1.6rem 1fr auto repeat(3, auto);
+  grid-template-columns: 1.6rem 1fr;
+  grid-auto-flow: column;
   align-items: center;
   gap: 0.25rem;
   width: 100%;
   padding: 0.45rem 0.3rem;
-  border-bottom: 1px solid #ffffff1a;
   text-align: left;
+}
+
+.folios .kept {
+  display: flex;
+  align-items: center;
+  gap: 0.35rem;
+  margin-left: 1.85rem;
+  padding: 0.15rem 0.3rem;
+  color: #ecc468;
+  font-size: 0.85rem;
+}
+
+@media (pointer: coarse) {
+  .folios .kept { padding-block: 0.45rem }
 }
 
 .folios button:hover { background: #ffffff12 }

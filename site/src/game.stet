@@ -6,6 +6,7 @@ import ./lookout { Advice, advise }
 import ./manuscript { Manuscript }
 import ./records { Records }
 import ./run { Event, Run }
+import ./shelf
 import ./vector { Vector }
 
 // Until a race begins, the trial pen writes the title at this many times its real speed.
@@ -21,7 +22,7 @@ pub var advice = Advice.begin_line
 var has_begun = false
 pub var demonstration_time = 0.0
 
-// The finished page that's on the desk.
+// The finished page that's on the desk, whether it has just been written or was kept.
 pub var admired: Manuscript? = none
 
 pub live screen = match @admired {
@@ -50,6 +51,11 @@ pub fn begin(folio: Folio) {
 
 pub fn start_over() { begin(copy @course.folio) }
 
+pub fn admire(page: Manuscript) {
+  lay_out(page.folio())
+  @admired = page
+}
+
 pub fn leave() {
   lay_out(title_page)
   @has_begun = false
@@ -72,6 +78,11 @@ pub fn advance(time: F64, aim: Vector?, twist: F64) -> List<Event> {
   events
 }
 
+// The time that the admired page's ink dries by. A kept page has no run, and dried long ago.
+pub fn admiring_time() -> Int {
+  if @run.phase == :finished { @run.now } else { Int.max_value() }
+}
+
 // Whether the page that's showing is finished and dry.
 pub fn is_at_rest() -> Bool {
   match @screen {
@@ -86,4 +97,11 @@ fn finish() {
   page = Manuscript(@course, @run)
   if not @course.folio.is_own() { @saved.change(it => it.add(page.numeral, page.score)) }
   @admired = page
+  keep(page)
+}
+
+action keep(page: Manuscript) {
+  overlap if running
+
+  _ = await shelf.keep(page)
 }

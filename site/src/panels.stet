@@ -1,4 +1,5 @@
 // The panel beside the page, before a race and after it.
+import browser
 import icons { Icon }
 import ./commands
 import ./figures { seconds }
@@ -9,6 +10,7 @@ import ./manuscript { Manuscript }
 import ./own_words { OwnWords }
 import ./race_bars { Figure, InkSum }
 import ./records { Seal }
+import ./shelf
 
 pub view Contents() {
   var is_composing = false
@@ -23,7 +25,8 @@ pub view Contents() {
       "Take up the pen"
     </button>
     <ol class="folios">
-      for folio in folios key folio.numeral { <li><FolioButton folio={folio}/></li> }
+      for folio in folios key folio.numeral { <FolioRow folio={folio}/> }
+      if shelf.pages.get("") is some(own) { <FolioRow folio={own.folio()}/> }
     </ol>
     <div class="choices">
       <button on.click={@is_composing = true}>"Your own words"</button>
@@ -33,15 +36,33 @@ pub view Contents() {
   </section>
 }
 
+view FolioRow(folio: Folio) {
+  // On a phone the sheet is above the list, and may have been scrolled out of sight.
+  fn see(page: Manuscript) {
+    game.admire(page)
+    window.scroll_to(0, 0)
+  }
+
+  <li>
+    <FolioButton folio={folio}/>
+    if shelf.pages.get(folio.numeral) is some(page) {
+      <button class="plain kept" aria-description={folio.title()} on.click={see(page)}>
+        <Icon name={icons.scroll_text}/>"See your page"
+      </button>
+    }
+  </li>
+}
+
 view FolioButton(folio: Folio) {
   live best = game.records.best.get(folio.numeral)
 
-  <button class="plain" on.click={game.begin(folio)}>
+  <button class="plain folio" on.click={game.begin(folio)}>
     <span class="numeral">"{folio.numeral} "</span>
     <i>"{folio.title()} "</i>
     <small>
-      if @best is some(best) { {seconds(best.time)} }
+      if folio.is_own() { "own words" } else if @best is some(best) { {seconds(best.time)} }
     </small>
+    if folio.is_own() { return }
     for seal in Seal.all {
       <WaxSeal seal={seal} is_won={@best?.seals.has(seal) else false}/>
     }

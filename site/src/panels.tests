@@ -25,7 +25,7 @@ test "a finished page is scored, remembered and followed by the next" {
   expect player.ink_sum() == "10.0 in the nib + 0.0 on the page = 10 drops"
   tab.reload()
   expect tab.texts(css(".folios li"))[..3]
-    == ["I dip the quill {time}", "II oh my hand", "III the ink is thin 9.0 s"]
+    == ["I dip the quill {time} See your page", "II oh my hand", "III the ink is thin 9.0 s"]
   expect tab.count(css(".seal.won")) == 3
 }
 

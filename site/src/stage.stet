@@ -5,7 +5,7 @@ import ./controls
 import ./game
 import ./paint/brush { Brush, look_through }
 import ./paint/cues { Flash, flash_time, paint_cue, paint_flash }
-import ./paint/scene { paint_demonstration, paint_race }
+import ./paint/scene { paint_demonstration, paint_page, paint_race }
 import ./paint/sheet { sheet_of }
 import ./sound
 import ./vector { Vector }
@@ -68,6 +68,8 @@ fn paint(brush: Brush, now: F64) {
   in_view = @camera.in_view()
   if game.screen == :choosing {
     paint_demonstration(brush, game.course, game.demonstration_time.to_int_clamped(), in_view)
+  } else if game.admired is some(page) {
+    paint_page(brush, game.course.guide, page.marks, game.admiring_time(), in_view)
   } else {
     paint_race(brush, game.course, game.run, in_view)
   }

@@ -28,7 +28,6 @@ pub fn paint_demonstration(brush: Brush, course: Course, now: Int, in_view: Boun
 
 pub fn paint_race(brush: Brush, course: Course, run: Run, in_view: Bounds) {
   paint_page(brush, course.guide, run.pen.ink.marks, run.now, in_view)
-  if run.phase == :finished { return }
   paint_markers(brush, course, run)
   paint_trial_pen(brush, course, run)
   paint_wet_warning(brush, course, run)

@@ -1,0 +1,45 @@
+// The finished pages that the browser keeps. Each is a file of its own, so tabs can't undo each
+// other's pages, and no page takes room from the records, which are kept as text.
+import storage
+import ./folios { folios }
+import ./manuscript { Manuscript, read_manuscript }
+
+const prefix = "page/"
+
+// Own words have no numeral.
+const numerals: List<Text> = folios.map(folio => folio.numeral) + [""]
+
+// The pages that could be read, by numeral.
+pub var pages = Map<Text, Manuscript>()
+
+live other_tabs = storage.watch(prefix, on.outside_change: read_again(numerals))
+
+task read_at_first { read_again(numerals) }
+
+fn key_of(numeral: Str) -> Text { prefix + numeral }
+
+// Returns false if the browser wouldn't keep it.
+pub fn keep(page: Manuscript) -> Bool {
+  file = Files.from_bytes("page", "application/octet-stream", page.packed())
+  is_kept = await Storage.set_file(key_of(page.numeral), file)
+  if is_kept { read_again([page.numeral]) }
+  is_kept
+}
+
+// They're shown all at once, so that the list doesn't grow a row at a time.
+action read_again(wanted: List<Text>) {
+  queue if running
+
+  var found = List<Manuscript>()
+  for numeral in wanted {
+    if await read_page(numeral) is some(page) { found.push(page) }
+  }
+
+  @pages.retain((numeral, _) => not wanted.has(numeral))
+  for page in take found { @pages[page.numeral] = page }
+}
+
+fn read_page(numeral: Str) -> Manuscript? {
+  :found(file) = await Storage.get_file(key_of(numeral)) else return none
+  read_manuscript(try await Files.read_bytes(file), numeral)
+}

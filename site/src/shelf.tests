@@ -1,0 +1,189 @@
+import test_tabs { BrowserTab, becomes_true, css, in_row, open_blank_tab, role, wait }
+import ./course { Course }
+import ./folios { Folio, own_folio }
+import ./manuscript { written }
+import ./player { Player, color_on_sheet, open_game }
+
+with test_tabs
+
+const longest_words = own_folio(["gggggggggggg", "gggggggggggg", "gggggggggggg"])
+
+// As if they'd been finished on an earlier visit.
+fn shelve(tab: BrowserTab, finished: [Folio]) {
+  for folio in finished {
+    tab.store_file("page/{folio.numeral}", written(folio).packed())
+  }
+
+  tab.reload()
+}
+
+fn offered(tab: BrowserTab) -> List<Text> { tab.texts(css(".folios li:has(.kept) i")) }
+
+fn see(tab: BrowserTab, title: Str) {
+  tab.click(in_row(title, "See your page"))
+  expect tab.is_visible("The page is written")
+  expect tab.is_visible(role(:img, "A page that reads: {title}"))
+}
+
+fn begin(tab: BrowserTab, folio: Folio) -> Player {
+  if folio.is_own() {
+    tab.click("Your own words")
+    tab.type("What shall the page say?", folio.title())
+    tab.click("Rule the page")
+  } else {
+    tab.click(css(".folio", showing: folio.title()))
+  }
+
+  wait(2s)
+  Player { tab, course: Course(folio) }
+}
+
+fn finish(tab: BrowserTab, folio: Folio) {
+  var player = begin(tab, folio)
+  player.write_page()
+  expect tab.is_visible("The page is written")
+}
+
+// Its figures, ink sum and buttons, and then the seals that were won.
+fn results(tab: BrowserTab) -> List<Text> { tab.texts(css(".results, .earned b")) }
+
+fn saved_picture(tab: BrowserTab) -> List<u8> {
+  earlier = tab.downloads().size
+  tab.click("Save the page")
+  expect becomes_true(10s, () => tab.downloads().size > earlier)
+  tab.downloads()[earlier].body
+}
+
+test "a finished page is kept as it was, until it's finished again" {
+  set_time_limit(20m)
+  tab = open_game()
+  expect not tab.is_visible("See your page")
+
+  // The first loop is taken without waiting.
+  var player = begin(tab, folios[0])
+  player.take_up_pen()
+  player.trace_to(330)
+  wait(2s)
+  player.write_page()
+  (faster, smeared, picture) = (player.figures(), results(tab), saved_picture(tab))
+  expect faster[2] == "1"
+  tab.press("backspace")
+  tab.reload()
+  expect offered(tab) == ["dip the quill"]
+  see(tab, "dip the quill")
+  expect results(tab) == smeared and tab.is_visible(role(:img, "Spotless, not won"))
+  expect saved_picture(tab) == picture
+
+  // The last flourish would still be blue, two seconds after a finish.
+  wait(2s)
+  ending = player.course.trial.marks[player.course.length() - 40..]
+  flourish = ending.max_by(mark => mark.ink)?.stroke.from else panic("it has marks")
+  expect color_on_sheet(tab, player.course, flourish).b <= 50
+
+  tab.click("All pages")
+  player = begin(tab, folios[0])
+  player.take_up_pen()
+  player.trace_to(160)
+  tab.click("All pages")
+  see(tab, "dip the quill")
+  expect results(tab) == smeared and saved_picture(tab) == picture
+
+  tab.click("Write it again")
+  wait(2s)
+  player.at = 0
+  player.take_up_pen()
+  wait(6s)
+  player.write_page()
+  (slower, spotless, records) = (player.figures(), results(tab), tab.stored(:local, "records"))
+  expect slower[0] > faster[0] and slower[2] == "0"
+  tab.click("All pages")
+  expect tab.texts(css(".folio"))[0] == "I dip the quill {faster[0]}"
+  see(tab, "dip the quill")
+  wait(1s)
+  expect results(tab) == spotless and tab.stored(:local, "records") == records
+}
+
+test "two tabs keep each other's pages, and own words have one place" {
+  set_time_limit(20m)
+  (first, second) = (open_game(), open_game())
+  second.hide()
+  finish(first, folios[0])
+  first.click("All pages")
+  records = first.stored(:local, "records")
+  first.hide()
+  second.show()
+  finish(second, own_folio(["o i"]))
+  for tab in [first, second] {
+    tab.reload()
+    expect offered(tab) == ["dip the quill", "o i"]
+  }
+
+  second.visit("/?words=hello")
+  wait(2s)
+  var player = Player { tab: second, course: Course(own_folio(["hello"])) }
+  player.write_page()
+  first.show()
+  expect offered(first) == ["dip the quill", "hello"]
+  see(first, "hello")
+  expect results(first) == results(second)
+  first.click("Copy a link for a friend")
+  expect first.copied()?.ends_with("/?words=hello") == true
+  expect first.stored(:local, "records") == records
+}
+
+fn see_all_seven(tab: BrowserTab) {
+  for folio in folios + [longest_words] {
+    see(tab, folio.title())
+    tab.click("All pages")
+  }
+}
+
+// slow/longest_words.sh races them too.
+test "the longest words open beside all six pages" {
+  set_time_limit(5m)
+  tab = open_game()
+  shelve(tab, folios + [longest_words])
+  see_all_seven(tab)
+
+  // These pages were never raced here, so looking at them would be the only way to a record.
+  expect tab.stored(:local, "records") is none
+}
+
+test "a damaged page is absent until it's finished again, and spoils nothing else" {
+  set_time_limit(10m)
+  tab = open_game()
+  records = `{"best":{"I":{"time":41250,"seals":["thrifty"]},"II":{"time":9000,"seals":[]}}}`
+  tab.store(:local, "records", records)
+  shelve(tab, folios[..2])
+  var damaged = written(folios[0]).packed()
+  damaged[damaged.size / 2] ^= 1
+  for contents in [List<u8>(), "a blot".bytes, written(folios[1]).packed(), damaged] {
+    tab.store_file("page/I", contents)
+    tab.reload()
+    expect tab.texts(css(".folios li"))[..2]
+      == ["I dip the quill 41.2 s", "II oh my hand 9.0 s See your page"]
+    see(tab, "oh my hand")
+    expect tab.stored_file("page/I")?.body == contents
+  }
+
+  tab.click("All pages")
+  finish(tab, folios[0])
+  tab.click("All pages")
+  expect offered(tab) == ["dip the quill", "oh my hand"]
+}
+
+test "seven kept pages fit a small phone, and the last opens in view" {
+  set_time_limit(120s)
+  tab = open_blank_tab()
+  tab.add_touch_screen()
+  tab.resize(320, 640)
+  tab.set_frame_rate(10)
+  tab.visit("/")
+  widest = own_folio(["mmmmmmmmmmmm"])
+  shelve(tab, folios + [widest])
+  expect offered(tab).size == 7
+  expect not tab.overflows_horizontally(css("html, .panel, .folios button"))
+  expect tab.bounding_boxes(css(".kept")).all(box => box.height >= 32.0)
+  see(tab, widest.title())
+  expect tab.bounding_box(css("canvas")).y == 0.0
+}
