@@ -6,8 +6,11 @@ import ./game
 import ./panels { Contents, Results }
 import ./race_bars { BottomBar, TopBar }
 import ./records { Records, score_of }
+import ./shelf { BrowserShelf, Shelf }
 import ./sound
 import ./stage { Stage }
+
+with Shelf = BrowserShelf {}
 
 // Whatever is added to the records is a score that was worked out from a run.
 claim before Records.add(score: added) { score_of returned added }

@@ -24,6 +24,7 @@ pub var demonstration_time = 0.0
 
 // The finished page that's on the desk, whether it has just been written or was kept.
 pub var admired: Manuscript? = none
+pub var failed_to_keep = false
 
 pub live screen = match @admired {
   some(_) => Screen.admiring
@@ -42,6 +43,7 @@ fn lay_out(folio: Folio) {
   @run = Run()
   @advice = :begin_line
   @admired = none
+  @failed_to_keep = false
 }
 
 pub fn begin(folio: Folio) {
@@ -103,5 +105,8 @@ fn finish() {
 action keep(page: Manuscript) {
   overlap if running
 
-  _ = await shelf.keep(page)
+  is_kept = await shelf.keep(page)
+
+  // The player may have moved on meanwhile.
+  if not is_kept and @run.phase == :finished { @failed_to_keep = true }
 }

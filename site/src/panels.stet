@@ -87,6 +87,11 @@ view WaxSeal(seal: Seal, is_won: Bool) {
 pub view Results(page: Manuscript) {
   <section class="panel results">
     <h1>"The page is written"</h1>
+    if game.failed_to_keep {
+      <div class="alert warning" role="alert">
+        "This browser couldn't keep the page. Save it before you leave."
+      </div>
+    }
     <dl class="figures">
       <Figure name="Your time" value={seconds(page.score.time)}/>
       <Figure name="The trial pen" value={seconds(page.trial_time)}/>

@@ -18,10 +18,23 @@ task read_at_first { read_again(numerals) }
 
 fn key_of(numeral: Str) -> Text { prefix + numeral }
 
+// It's a port so that a test can have room for the records, and none for a page.
+pub port Shelf {
+  put(key: Str, contents: [u8]) keeps within forever -> kept | refused
+}
+
+pub data BrowserShelf {}
+
+pub BrowserShelf is Shelf {
+  fn put(self, key: Str, contents: [u8]) -> Shelf.put {
+    file = Files.from_bytes("page", "application/octet-stream", contents)
+    if await Storage.set_file(key, file) { :kept } else { :refused }
+  }
+}
+
 // Returns false if the browser wouldn't keep it.
 pub fn keep(page: Manuscript) -> Bool {
-  file = Files.from_bytes("page", "application/octet-stream", page.packed())
-  is_kept = await Storage.set_file(key_of(page.numeral), file)
+  is_kept = await Shelf.put(key_of(page.numeral), page.packed()) is :kept
   if is_kept { read_again([page.numeral]) }
   is_kept
 }

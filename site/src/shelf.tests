@@ -6,6 +6,7 @@ import ./player { Player, color_on_sheet, open_game }
 
 with test_tabs
 
+const warning = "This browser couldn't keep the page. Save it before you leave."
 const longest_words = own_folio(["gggggggggggg", "gggggggggggg", "gggggggggggg"])
 
 // As if they'd been finished on an earlier visit.
@@ -66,7 +67,7 @@ test "a finished page is kept as it was, until it's finished again" {
   wait(2s)
   player.write_page()
   (faster, smeared, picture) = (player.figures(), results(tab), saved_picture(tab))
-  expect faster[2] == "1"
+  expect faster[2] == "1" and not tab.is_visible(warning)
   tab.press("backspace")
   tab.reload()
   expect offered(tab) == ["dip the quill"]
@@ -147,6 +148,42 @@ test "the longest words open beside all six pages" {
 
   // These pages were never raced here, so looking at them would be the only way to a record.
   expect tab.stored(:local, "records") is none
+}
+
+type FullShelf {}
+
+FullShelf is Shelf {
+  fn put(self, _key: Str, _contents: [u8]) -> Shelf.put { :refused }
+}
+
+test "with no room for a page, the finish warns and the records are saved"
+    with Shelf = FullShelf {} {
+  set_time_limit(10m)
+  tab = open_game()
+  shelve(tab, folios[..1])
+  finish(tab, folios[1])
+  expect tab.is_visible(warning)
+  expect saved_picture(tab).size > 200_000
+  (time, seals) = (tab.texts(css(".figures dd"))[0], tab.count(css(".earned")))
+  tab.reload()
+  expect tab.texts(css(".folios li"))[1] == "II oh my hand {time}"
+  expect seals > 0 and tab.count(css(".seal.won")) == seals
+  see(tab, "dip the quill")
+}
+
+test "a full browser still has the page that a finish would have replaced" {
+  set_time_limit(5m)
+  tab = open_game()
+  shelve(tab, [own_folio(["o"])])
+  tab.set_storage_full(true)
+  finish(tab, own_folio(["i"]))
+  expect tab.is_visible(warning)
+  tab.click("All pages")
+  expect offered(tab) == ["o"]
+  see(tab, "o")
+  expect not tab.is_visible(warning)
+  tab.reload()
+  expect offered(tab) == ["o"] and tab.browser_messages() == []
 }
 
 test "a damaged page is absent until it's finished again, and spoils nothing else" {
