@@ -32,6 +32,12 @@ Manuscript is Bytes
 pub fn Manuscript.new(course: Course, run: Run) -> Manuscript {
   require run.phase == :finished
 
+  // It's the page that was written, with that run's figures.
+  claim result.numeral == course.folio.numeral and result.lines == course.folio.lines
+  claim identical(result.marks, run.pen.ink.marks) and result.smears() == run.pen.ink.smears()
+  claim result.drops_taken == run.pen.ink.drops_taken and result.times_dry == run.times_dry
+  claim result.score == score_of(course, run) and result.trial_time == course.trial.total_time()
+
   Manuscript {
     numeral: course.folio.numeral,
     lines: course.folio.lines,
@@ -65,8 +71,16 @@ fn unpacked(packed: [u8]) -> Manuscript? {
   bytes.try_decode<Manuscript>(packed[4..])
 }
 
+pub proof fn reads_back(page: Manuscript) {
+  claim unpacked(page.packed()) is some(read) and identical(read, page)
+}
+
 // The page that these bytes hold, if it belongs under this numeral and can be laid out.
 pub fn read_manuscript(packed: [u8], numeral: Str) -> Manuscript? {
+  claim if result is some(page) {
+    page.numeral == numeral and identical(result, unpacked(packed))
+  }
+
   page = try unpacked(packed)
   if page.numeral == numeral and page.fits_its_folio() { page } else { none }
 }
