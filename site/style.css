@@ -160,6 +160,7 @@ canvas { grid-area: stage; width: 100%; height: 100% }
   color: #ffe2c4;
 }
 
+.results .alert { border: 1px solid #ecc468 }
 .results .figures { grid-template-columns: repeat(4, auto); justify-content: space-between }
 .results .seals { display: grid; grid-template-columns: repeat(3, 1fr); margin-block: 0.8rem }
 .seals li { display: grid; justify-items: center; margin: 0; color: #a89275; text-align: center }
