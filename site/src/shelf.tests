@@ -139,7 +139,18 @@ fn see_all_seven(tab: BrowserTab) {
   }
 }
 
-// slow/longest_words.sh races them too.
+// slow/longest_words.sh runs this.
+pub fn finish_longest_words(tab: BrowserTab) {
+  shelve(tab, folios)
+
+  // The window has to be this low for so long a line to fit.
+  tab.resize(810, 280)
+  finish(tab, longest_words)
+  expect not tab.is_visible(warning)
+  tab.reload()
+  see_all_seven(tab)
+}
+
 test "the longest words open beside all six pages" {
   set_time_limit(5m)
   tab = open_game()
