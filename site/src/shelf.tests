@@ -2,7 +2,7 @@ import test_tabs { BrowserTab, becomes_true, css, in_row, open_blank_tab, role, 
 import ./course { Course }
 import ./folios { Folio, own_folio }
 import ./manuscript { written }
-import ./player { Player, color_on_sheet, open_game }
+import ./player { Player, color_on_sheet, fresh_dry_ink, open_game }
 
 with test_tabs
 
@@ -218,6 +218,22 @@ test "a damaged page is absent until it's finished again, and spoils nothing els
   finish(tab, folios[0])
   tab.click("All pages")
   expect offered(tab) == ["dip the quill", "oh my hand"]
+}
+
+test "a kept page VI at once takes the place of the trial pen's, which has the same words" {
+  set_time_limit(120s)
+  tab = open_game()
+  shelve(tab, folios[5..])
+  wait(12s)
+
+  // The trial pen dips at every step, so only a player's ink grows pale.
+  course = Course(folios[5])
+  thick = written(folios[5]).marks.filter(mark => mark.stroke.width() > 20.0)
+  palest = thick.min_by(mark => mark.load)?.stroke.from else panic("it has thick strokes")
+  expect color_on_sheet(tab, course, palest) == fresh_dry_ink
+  see(tab, "before the nib runs dry")
+  wait(200ms)
+  expect color_on_sheet(tab, course, palest).r > 60
 }
 
 test "seven kept pages fit a small phone, and the last opens in view" {
