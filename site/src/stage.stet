@@ -34,11 +34,11 @@ fn animate(canvas: HTMLCanvasElement) {
 
 // All that the picture depends on while nothing's moving. To spare the battery, it's then painted
 // only once a second.
-data Still { camera: Camera, pixels_across: Int, second: F64 }
+data Still { screen: game.Screen, camera: Camera, pixels_across: Int, second: F64 }
 
 fn still_at(now: F64, canvas: HTMLCanvasElement) -> Still? {
   if not game.is_at_rest() { return none }
-  Still { camera: @camera, pixels_across: canvas.width, second: (now / 1000.0).floor() }
+  Still { screen: game.screen, camera: @camera, pixels_across: canvas.width, second: (now / 1000.0).floor() }
 }
 
 fn play(time: F64) {
