@@ -38,7 +38,12 @@ data Still { screen: game.Screen, camera: Camera, pixels_across: Int, second: F6
 
 fn still_at(now: F64, canvas: HTMLCanvasElement) -> Still? {
   if not game.is_at_rest() { return none }
-  Still { screen: game.screen, camera: @camera, pixels_across: canvas.width, second: (now / 1000.0).floor() }
+  Still {
+    screen: game.screen,
+    camera: @camera,
+    pixels_across: canvas.width,
+    second: (now / 1000.0).floor(),
+  }
 }
 
 fn play(time: F64) {
