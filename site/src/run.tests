@@ -1,5 +1,6 @@
 import random
 import ./folios { folios, own_folio }
+import ./hand { hand_of }
 import ./records { score_of }
 import ./stroke { turn_between }
 import ./verse { verse_of }
@@ -69,6 +70,7 @@ test "a careful player finishes a page of one letter" {
 
 fn expect_careful_finish(course: Course) {
   expect course.trial.marks.all(mark => not mark.is_smeared)
+  expect hand_of(course, course.trial.marks)?.mark() == 100
   (run, events) = play(course, true)
   expect run.phase == :finished and run.times_dry == 0
   expect events.count(event => event == :passed_gate) == course.gates.size

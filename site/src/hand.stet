@@ -1,0 +1,71 @@
+// Judges the writing on a page against the trial pen's, and gives it a mark out of 100.
+import ./course { Course }
+import ./guide { Step }
+import ./ink { Mark }
+import ./stroke { Stroke, turn_between }
+
+const width_leeway = 5.0
+const place_leeway = 12.0
+const angle_leeway = 20.0
+
+// A value that's on a limit is within it, though trigonometry can leave it this far over.
+const rounding = 1e-9
+
+const kink_cost = 2
+const smear_cost = 3
+
+// The lists have the steps at which the faults are. The mark is worked out from them, so the faults
+// that are shown are the ones that were counted. A kink is at the start of its step's stroke.
+pub type Hand {
+  pub readonly strokes: Size,
+  pub readonly untrue: List<Int>,
+  pub readonly kinks: List<Int>,
+  pub readonly smears: List<Int>,
+}
+  claim @strokes > 0 and @untrue.size <= @strokes
+
+// The hand of the marks that have been made on a course, if there are any.
+pub fn hand_of(course: Course, marks: [Mark]) -> Hand? {
+  judge(marks, course.trial.marks, course.guide.steps)
+}
+
+fn judge(marks: [Mark], exemplar: [Mark], steps: [Step]) -> Hand? {
+  if marks.is_empty() { return none }
+  var untrue = List<Int>(), kinks = List<Int>(), smears = List<Int>()
+  for at, mark in marks {
+    if not is_true(mark.stroke, exemplar[at].stroke, steps[at]) { untrue.push(at) }
+    if has_kink(marks, steps, at) { kinks.push(at) }
+    if mark.is_smeared { smears.push(at) }
+  }
+
+  Hand { strokes: marks.size, untrue, kinks, smears }
+}
+
+fn is_true(stroke: Stroke, exemplar: Stroke, step: Step) -> Bool {
+  is_within(stroke.width() - exemplar.width(), width_leeway)
+    and is_within(stroke.to.distance_to(step.to), place_leeway)
+}
+
+// The guide says which strokes join, since a pen that's been sent back may start a hair off.
+fn has_kink(marks: [Mark], steps: [Step], at: Int) -> Bool {
+  at > 0
+    and steps[at].from == steps[at - 1].to
+    and is_sharp_turn(marks[at - 1].stroke.angle, marks[at].stroke.angle)
+}
+
+pub fn is_sharp_turn(from: F64, to: F64) -> Bool {
+  not is_within(turn_between(from, to), angle_leeway)
+}
+
+fn is_within(difference: F64, leeway: F64) -> Bool { difference.abs() <= leeway + rounding }
+
+pub fn Hand.percent_true(self) -> Int { (@strokes - @untrue.size) * 100 / @strokes }
+
+pub fn Hand.mark(self) -> Int {
+  max(0, @percent_true() - kink_cost * @kinks.size - smear_cost * @smears.size)
+}
+
+pub fn Hand.parts(self) -> Text {
+  kinks = @kinks.size.with_noun("kink", "kinks")
+  "{@percent_true()}% true, {kinks}, {@smears.size.with_noun("smear", "smears")}"
+}
