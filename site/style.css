@@ -55,7 +55,7 @@ canvas { grid-area: stage; width: 100%; height: 100% }
 
 .drops span span { width: 100%; background: #6f9bff }
 
-.top-bar .figures { grid-area: figures; grid-template-columns: 6rem 10rem 6rem; text-align: center }
+.top-bar .figures { grid-area: figures; grid-template-columns: 5.2rem 9rem 4rem 4rem; text-align: center }
 .figures { display: grid; margin: 0 }
 .figures dt { color: #cdb993; font-size: 0.8rem; font-style: italic; font-weight: normal }
 .figures dd { margin: 0; font-size: 1.35rem; line-height: 1.2; white-space: nowrap }
@@ -81,7 +81,7 @@ canvas { grid-area: stage; width: 100%; height: 100% }
 
 @media (max-width: 800px) {
   .top-bar { grid-template: "ink tools" 3.5rem "figures figures" 2.7rem / minmax(0, 1fr) auto; padding-inline: 0.6rem }
-  .top-bar .figures { grid-template-columns: 1fr 1.6fr 1fr }
+  .top-bar .figures { grid-template-columns: 1.2fr 2.2fr 1fr 1fr }
   .top-bar .figures dd { font-size: 1.05rem }
   .tools { align-self: start }
   .tools button { width: 2rem; min-width: 0; height: 2.2rem; min-height: 0 }

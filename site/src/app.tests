@@ -37,3 +37,18 @@ test "nothing that's pressed at random breaks the page" {
   set_time_limit(120s)
   open_game().run_random_steps(30)
 }
+
+test "the top bar's figures keep clear of each other, and of the ink and the tools" {
+  set_time_limit(120s)
+  tab = open_game()
+  tab.click(css(".folio", showing: "dip the quill"))
+  tab.press("right")
+  wait(11s)
+  for width in [320, 800, 801, 1280] {
+    tab.resize(width, 600)
+    expect not tab.overflows_horizontally(css("html, .top-bar, .figures div"))
+    figures = tab.bounding_box(css(".figures"))
+    expect tab.bounding_boxes(css(".ink-sum, .tools button")).all(box => not box.overlaps(figures))
+    expect tab.bounding_boxes(css(".figures dt")).all(box => box.height < 24.0)
+  }
+}

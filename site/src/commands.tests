@@ -46,7 +46,7 @@ test "starting over wipes the page, and leaving it half written records nothing"
   player.trace_to(160)
   player.tab.press("backspace")
   wait(100ms)
-  expect player.figures() == ["0.0 s", "level", "0"]
+  expect player.figures() == ["0.0 s", "level", "0", "–"]
   expect player.ink_sum() == "10.0 in the nib + 0.0 on the page = 10 drops"
   expect player.color_of(player.beside(100)).r > 160
   player.tab.click("All pages")

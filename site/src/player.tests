@@ -84,6 +84,7 @@ pub fn Player.hold_key(self, key: Str, time: Duration) {
 pub fn Player.advice(self) -> Text { @tab.texts(css(".bottom-bar p")).join("") }
 pub fn Player.ink_sum(self) -> Text { @tab.texts(css(".ink-sum")).join("") }
 pub fn Player.figures(self) -> List<Text> { @tab.texts(css(".figures dd")) }
+pub fn Player.mark_so_far(self) -> Text { @figures()[3] }
 
 // Writes up to a step on the same line, doing as the page advises. The nib is put back to its
 // first angle after each gate.

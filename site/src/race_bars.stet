@@ -3,6 +3,7 @@ import icons { Icon }
 import ./controls { Control }
 import ./figures { Ledger, lead_over, ledger_of, seconds, tenths }
 import ./game
+import ./hand { hand_of }
 import ./ink { drops_per_nib }
 import ./lookout { Advice }
 
@@ -10,6 +11,7 @@ live ledger = ledger_of(game.run.pen.ink)
 
 pub view TopBar(children: view()) {
   live lead = lead_over(game.course.trial.time_at(game.run.pen.at()), game.run.elapsed)
+  live mark = hand_of(game.course, game.run.pen.ink.marks)?.mark()
 
   <header class="top-bar">
     <div class="ink">
@@ -26,6 +28,7 @@ pub view TopBar(children: view()) {
       <Figure name="Time" value={seconds(game.run.elapsed)}/>
       <Figure name="Against the trial" value={@lead}/>
       <Figure name="Smears" value="{game.run.pen.ink.smears()}"/>
+      <Figure name="Hand" value={if @mark is some(mark) { "{mark}" } else { "–" }}/>
     </dl>
     <div class="tools">children()</div>
   </header>

@@ -34,15 +34,15 @@ test "the sum of the ink follows the stroke, and a well adds whole drops" {
 test "the clock starts with the pen, and is compared with the trial's at the same place" {
   set_time_limit(120s)
   var player = start_first_folio()
-  expect player.figures() == ["0.0 s", "level", "0"]
+  expect player.figures() == ["0.0 s", "level", "0", "–"]
   player.take_up_pen()
   wait(1s)
-  expect player.figures() == ["1.0 s", "1.0 s behind", "0"]
+  expect player.figures() == ["1.0 s", "1.0 s behind", "0", "–"]
 
   // The trial pen takes 14 ms over each of these 160 steps.
   player.trace_to(160)
   wait(500ms)
-  expect player.figures() == ["3.5 s", "1.2 s behind", "0"]
+  expect player.figures() == ["3.5 s", "1.2 s behind", "0", "100"]
 }
 
 test "crossing the first loop smears unless the player waits as they're told" {
@@ -96,4 +96,24 @@ test "a nib that runs dry gets its ink back at the well, but not its time" {
   expect player.ink_sum() == "10.0 in the nib + 0.0 on the page = 10 drops"
   expect player.figures()[1] == "{player.figures()[0]} behind" and player.figures()[0] > "8.0 s"
   expect player.color_of(player.beside(100)).r > 160
+}
+
+test "a twist costs the hand only once it's on the page" {
+  set_time_limit(120s)
+  var player = start_first_folio()
+  player.take_up_pen()
+  player.trace_to(160)
+  wait(500ms)
+  player.hold_key("a", 400ms)
+  player.hold_key("d", 400ms)
+  player.trace_to(176)
+  wait(500ms)
+  expect player.mark_so_far() == "100"
+
+  // That's a kink, and then all but the first two of these 24 strokes are too thick.
+  player.hold_key("d", 400ms)
+  expect player.mark_so_far() == "100"
+  player.trace_to(200)
+  wait(500ms)
+  expect player.mark_so_far() == "87"
 }
