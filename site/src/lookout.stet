@@ -1,6 +1,7 @@
 // Looks ahead of the nib, so that the page can warn of what's coming.
 import ./course { Course }
 import ./gates { Demand, Gate }
+import ./hand { is_sharp_turn }
 import ./pen { Pen }
 import ./run { Run }
 import ./stroke { turn_between }
@@ -29,6 +30,11 @@ pub fn is_open(course: Course, gate: Gate, pen: Pen) -> Bool {
   gate.admits(pen.stroke_along(course.guide.steps[gate.at], gate.at))
 }
 
+// The trial pen's angle for the step that this pen takes next.
+pub fn pale_edge(course: Course, pen: Pen) -> F64? {
+  course.trial.marks.get(pen.at())?.stroke.angle
+}
+
 // The one thing that the player most needs to be told.
 pub type Advice =
   | begin_line
@@ -40,6 +46,7 @@ pub type Advice =
   | come_back
   | mind_wet_ink
   | save_ink
+  | lay_nib
   | follow
 
 pub fn advise(course: Course, run: Run, aim: Vector?) -> Advice {
@@ -72,7 +79,20 @@ fn advise_writer(course: Course, run: Run, aim: Vector?) -> Advice {
   if twist_for_gate(course, run.pen, horizon) is some(advice) { return advice }
   if aim is not none and run.pull(course, aim) is none { return :come_back }
   if crossing is not none { return :mind_wet_ink }
-  if run.pen.ink.is_low() { :save_ink } else { :follow }
+  if run.pen.ink.is_low() { return :save_ink }
+  if is_off_edge(course, run.pen) and not is_near_gate(course, run.pen) {
+    :lay_nib
+  } else {
+    :follow
+  }
+}
+
+fn is_off_edge(course: Course, pen: Pen) -> Bool {
+  pale_edge(course, pen) is some(angle) and is_sharp_turn(pen.angle, angle)
+}
+
+fn is_near_gate(course: Course, pen: Pen) -> Bool {
+  course.next_gate(pen.at()) is some(gate) and gate.at <= pen.at() + sight
 }
 
 fn twist_for_gate(course: Course, pen: Pen, horizon: Int) -> Advice? {

@@ -1,4 +1,5 @@
 import ./folios { folios }
+import ./run { trial_angle, write_to }
 
 // Leads the nib up to a step, with a pause of `delay` milliseconds after each tick.
 fn lead_to(edit run: Run, course: Course, end: Int, delay: F64 = 0.0) {
@@ -70,4 +71,50 @@ test "a nib that skids into a shut gate is told how to open it" {
   _ = run.advance(course, none, 10_000.0)
   expect run.pen.at() == gate.at and run.pen.skid > 0
   expect advise(course, run, none) is :twist(:thick, _)
+}
+
+test "a nib that's more than 20° off the pale edge is told so, but only while it's writing" {
+  course = Course(folios[0])
+  for (turn, is_off) in [(20.0, false), (20.1, true), (-20.1, true), (90.0, true), (165.0, false)] {
+    var run = Run()
+    run.twist(turn)
+    expect advise(course, run, none) == :begin_line
+    run.take_up_pen()
+    expect advise(course, run, none) == (if is_off { :lay_nib } else { :follow })
+    expect advise(course, run, course.guide.point_at(500)) == :come_back
+  }
+}
+
+// Writes up to a step at the trial pen's angles, and lets the ink dry.
+fn written_to(course: Course, end: Int) -> Run {
+  var run = Run()
+  write_to(edit run, course, end, at => trial_angle(course, at))
+  _ = run.advance(course, none, 4000.0)
+  run
+}
+
+test "the pale edge isn't mentioned from 60 steps before a gate until it's passed" {
+  course = Course(folios[0])
+  gate = course.gates[0]
+  advice = [61, 60, 50, 0, -1].map(ahead => {
+    var run = written_to(course, gate.at - ahead)
+    run.twist(gate.ideal_angle(course.guide) - run.pen.angle)
+    expect pale_edge(course, run.pen) == course.trial.marks[gate.at - ahead].stroke.angle
+    expect is_open(course, gate, run.pen) and is_off_edge(course, run.pen)
+    advise(course, run, none)
+  })
+
+  expect advice == [:lay_nib, :follow, :follow, :follow, :lay_nib]
+}
+
+test "wet ink and low ink matter more than the pale edge" {
+  (course, thirsty) = (Course(folios[0]), Course(folios[5]))
+  var run = Run()
+  lead_to(edit run, course, 270)
+  run.twist(90.0)
+  expect not is_near_gate(course, run.pen) and advise(course, run, none) == :mind_wet_ink
+
+  run = written_to(thirsty, thirsty.legs[2].to - 1)
+  run.twist(90.0)
+  expect not is_near_gate(thirsty, run.pen) and advise(thirsty, run, none) == :save_ink
 }

@@ -81,6 +81,9 @@ pub fn Player.hold_key(self, key: Str, time: Duration) {
   @tab.key_up(key)
 }
 
+// Turns the wheel, which twists the nib by this many degrees in the next frame.
+pub fn Player.twist(self, degrees: F64) { @tab.scroll_by(css("canvas"), 0.0, -degrees / 0.12) }
+
 pub fn Player.advice(self) -> Text { @tab.texts(css(".bottom-bar p")).join("") }
 pub fn Player.ink_sum(self) -> Text { @tab.texts(css(".ink-sum")).join("") }
 pub fn Player.figures(self) -> List<Text> { @tab.texts(css(".figures dd")) }
@@ -92,7 +95,7 @@ pub fn Player.write_to(edit self, end: Int) {
   while @at < end {
     stop = min(@at + 32, end)
     @trace_to(stop, pace: 100ms)
-    if @advice().starts_with("Follow") { continue }
+    if ["Follow", "Lay"].any(word => @advice().starts_with(word)) { continue }
     while @advice().starts_with("Blue ink") { wait(300ms) }
     if @course.gates.any(gate => stop - 32 <= gate.at < stop) { @twist_through_gate() }
   }

@@ -55,6 +55,7 @@ table words_for(advice: Advice) -> Str {
   :come_back        => "You've left the nib behind. Go back for it."
   :mind_wet_ink     => "Blue ink is wet. Let it dry before you cross it."
   :save_ink         => "The ink is low. Twist the nib along the line to make it last."
+  :lay_nib          => "Lay the nib on the pale edge for a fair hand."
   :follow           => "Follow the red line to the next well."
 }
 

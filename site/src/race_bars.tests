@@ -76,7 +76,8 @@ test "a shut gate holds the nib until a twist button has been held long enough" 
   player.tab.pointer_up()
   wait(500ms)
   player.trace_to(player.at + 1)
-  expect player.advice() == "Follow the red line to the next well." and player.ink_sum() != at_gate
+  expect player.advice() == "Lay the nib on the pale edge for a fair hand."
+  expect player.ink_sum() != at_gate
 }
 
 test "a nib that runs dry gets its ink back at the well, but not its time" {

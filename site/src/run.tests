@@ -30,6 +30,27 @@ pub fn play(course: Course, minds_wet_ink: Bool) -> (Run, List<Event>) {
   (run, events)
 }
 
+// Writes up to a step, or until the nib runs dry, with the nib at an angle for each step.
+pub fn write_to(
+  edit run: Run,
+  course: Course,
+  end: Int,
+  angle_at: fn(Int) -> F64,
+  minds_wet_ink: Bool = true,
+) {
+  while run.pen.at() < end and run.phase is not :dry(_) {
+    expect run.now < 300_000
+    run.take_up_pen()
+    at = run.pen.at()
+    hold_at(edit run, angle_at(at))
+    next = run.pen.stroke_along(course.guide.steps[at], at)
+    waits = minds_wet_ink and run.pen.ink.wet_until(next, run.now) is not none
+    _ = run.advance(course, if waits { none } else { just_ahead(run, course) }, 4.0)
+  }
+}
+
+pub fn trial_angle(course: Course, at: Int) -> F64 { course.trial.marks[at].stroke.angle }
+
 test "a careful player finishes each folio without running dry" {
   expect_careful_finish(Course(folios[each(0..6)]))
 }

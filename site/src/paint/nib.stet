@@ -40,6 +40,13 @@ fn paint_holder(brush: Brush) {
   brush.fill_rect(-13, 62, 26, 68)
 }
 
+// It reaches past the ring of ink, so that its ends still show when the nib lies on it.
+pub fn paint_pale_edge(brush: Brush, place: Vector, angle: F64) {
+  half = Vector.at_angle(angle) * 44.0
+  line(brush, place - half, place + half, 9.0, "rgb(134 96 26 / 0.7)")
+  line(brush, place - half, place + half, 5.5, "#ffffff")
+}
+
 // A ring round the nib shows its ink, since that's where the player is looking.
 pub fn paint_ink_ring(brush: Brush, place: Vector, ink: Ink) {
   color = if ink.is_low() { vermilion } else { lapis }

@@ -4,10 +4,11 @@ import ../bounds { Bounds }
 import ../course { Course }
 import ../guide { Guide }
 import ../ink { Mark }
+import ../lookout { pale_edge }
 import ../run { Run }
 import ./brush { Brush }
 import ./markers { paint_markers, paint_trial_pen, paint_wet_warning }
-import ./nib { paint_ink_ring, paint_nib }
+import ./nib { paint_ink_ring, paint_nib, paint_pale_edge }
 import ./sheet { paint_sheet }
 import ./track { paint_guide, paint_way_on }
 import ./writing { paint_writing }
@@ -31,6 +32,7 @@ pub fn paint_race(brush: Brush, course: Course, run: Run, in_view: Bounds) {
   paint_markers(brush, course, run)
   paint_trial_pen(brush, course, run)
   paint_wet_warning(brush, course, run)
+  if pale_edge(course, run.pen) is some(angle) { paint_pale_edge(brush, run.nib(course), angle) }
   paint_ink_ring(brush, run.nib(course), run.pen.ink)
   paint_nib(brush, run.nib(course), run.pen.angle)
   paint_way_on(brush, course.guide, run.pen.at())
