@@ -137,7 +137,8 @@ canvas { grid-area: stage; width: 100%; height: 100% }
 }
 
 .folios button:hover { background: #ffffff12 }
-.folios small { margin-right: 0.2rem; color: #cdb993; white-space: nowrap }
+.bests { display: grid; margin-right: 0.2rem; text-align: right }
+.bests small { color: #cdb993; font-size: 0.85rem; font-variant-numeric: lining-nums; line-height: 1.1; white-space: nowrap }
 .numeral { color: #ecc468 }
 
 .seal {
@@ -161,17 +162,21 @@ canvas { grid-area: stage; width: 100%; height: 100% }
 }
 
 .results .alert { border: 1px solid #ecc468 }
+.verdict { display: grid; gap: 0.4rem; font-variant-numeric: lining-nums }
+.verdict b { color: #ecc468; font-size: 1.35rem; font-weight: normal }
+.verdict .scrawl { color: #f5b19c; font-size: 0.9rem; font-style: italic }
 .results .figures { grid-template-columns: repeat(4, auto); justify-content: space-between }
-.results .seals { display: grid; grid-template-columns: repeat(3, 1fr); margin-block: 0.8rem }
-.seals li { display: grid; justify-items: center; margin: 0; color: #a89275; text-align: center }
-.seals small { font-size: 0.78rem }
+.results .seals { display: grid; grid-auto-columns: 1fr; grid-auto-flow: column; gap: 0.3rem; margin-block: 0.3rem }
+.seals li { display: grid; justify-items: center; align-content: start; margin: 0; color: #a89275; text-align: center }
+.seals small { max-width: 4.2rem; font-size: 0.78rem; line-height: 1.2 }
 .seals li.earned { color: inherit }
-.seals .seal { margin-bottom: 0.4rem; font-size: 2.1rem }
+.seals .seal { margin-bottom: 0.4rem; font-size: 1.9rem }
 
 @media (prefers-reduced-motion: no-preference) {
   .seals .won { animation: stamp 0.3s 0.4s ease-in backwards }
   .seals li:nth-child(2) .won { animation-delay: 0.7s }
   .seals li:nth-child(3) .won { animation-delay: 1s }
+  .seals li:nth-child(4) .won { animation-delay: 1.3s }
 }
 
 @keyframes stamp {
@@ -182,6 +187,8 @@ canvas { grid-area: stage; width: 100%; height: 100% }
   .desk:not(.racing) { grid-template: "stage" min(90vw, 44dvh) "panel" 1fr / minmax(0, 1fr); height: auto; min-height: 100dvh }
   .panel { align-content: start; padding: 0.6rem 1rem 1.5rem }
   .panel h1 { font-size: 1.9rem }
+  .verdict { font-size: 0.88rem }
+  .verdict b { font-size: 1.2rem }
 }
 
 .help { width: min(38rem, 94vw) }

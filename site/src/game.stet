@@ -4,7 +4,7 @@ import ./course { Course }
 import ./folios { Folio, folios }
 import ./lookout { Advice, advise }
 import ./manuscript { Manuscript }
-import ./records { Records }
+import ./records { Best, Records, best_in }
 import ./run { Event, Run }
 import ./shelf
 import ./vector { Vector }
@@ -32,11 +32,14 @@ pub live screen = match @admired {
   none => Screen.choosing
 }
 
-live saved = storage.slot("records", Records {})
-pub live records = @saved.value
+// The records from before there were marks are only read. A tab that still runs that game couldn't
+// read today's, and would save its own over them.
+live unmarked = storage.slot("records", Records {})
+live saved = storage.slot("marked-records", Records {})
 
-pub live next_unwritten =
-  folios.first_where(folio => not @records.best.has(folio.numeral)) else title_page
+pub fn best_on(folio: Folio) -> Best? { best_in(@saved.value, @unmarked.value, folio.numeral) }
+
+pub live next_unwritten = folios.first_where(folio => best_on(folio) is none) else title_page
 
 fn lay_out(folio: Folio) {
   if folio != @course.folio { @course = Course(folio) }

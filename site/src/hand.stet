@@ -1,4 +1,5 @@
 // Judges the writing on a page against the trial pen's, and gives it a mark out of 100.
+import bytes { Bytes }
 import ./course { Course }
 import ./guide { Step }
 import ./ink { Mark }
@@ -23,6 +24,9 @@ pub type Hand {
   pub readonly smears: List<Int>,
 }
   claim @strokes > 0 and @untrue.size <= @strokes
+  claim every faults in [@untrue, @kinks, @smears] { every at in faults { 0 <= at < @strokes } }
+
+pub Hand is Bytes
 
 // The hand of the marks that have been made on a course, if there are any.
 pub fn hand_of(course: Course, marks: [Mark]) -> Hand? {

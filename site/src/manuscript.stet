@@ -26,6 +26,8 @@ pub type Manuscript {
   claim (@ledger.on_page - 1) * specks_per_drop
     < @marks.sum(mark => Int(mark.ink) + mark.spill) * 10
     <= @ledger.on_page * specks_per_drop
+  // Its mark is for all of its strokes.
+  claim if @score.hand is some(hand) { hand.strokes == @marks.size }
 
 Manuscript is Bytes
 

@@ -2,7 +2,7 @@ import test_tabs { becomes_true, css, role, wait }
 import ./course { Course }
 import ./paint/sheet { sheet_of }
 import ./picture { Picture }
-import ./player { Player, color_on_sheet, fresh_dry_ink, open_game }
+import ./player { Player, color_on_sheet, fresh_dry_ink, open_game, stored_records }
 
 with test_tabs
 
@@ -65,7 +65,7 @@ test "a link opens its page, which can be written, saved and sent on, and leaves
 
   tab.click("Copy a link for a friend")
   expect tab.copied()?.ends_with("/?words=o-i") == true
-  expect tab.stored(:local, "records") is none
+  expect stored_records(tab) == [none, none]
 
   tab.click("Save the page")
   expect becomes_true(10s, () => tab.downloads().size == 1)

@@ -9,7 +9,7 @@ import ./keepsake
 import ./manuscript { Manuscript }
 import ./own_words { OwnWords }
 import ./race_bars { Figure, InkSum }
-import ./records { Seal }
+import ./records { Score, Seal, is_scrawl }
 import ./shelf
 
 pub view Contents() {
@@ -37,16 +37,10 @@ pub view Contents() {
 }
 
 view FolioRow(folio: Folio) {
-  // On a phone the sheet is above the list, and may have been scrolled out of sight.
-  fn see(page: Manuscript) {
-    game.admire(page)
-    window.scroll_to(0, 0)
-  }
-
   <li>
     <FolioButton folio={folio}/>
     if shelf.pages.get(folio.numeral) is some(page) {
-      <button class="plain kept" aria-description={folio.title()} on.click={see(page)}>
+      <button class="plain kept" aria-description={folio.title()} on.click={game.admire(page)}>
         <Icon name={icons.scroll_text}/>"See your page"
       </button>
     }
@@ -54,14 +48,16 @@ view FolioRow(folio: Folio) {
 }
 
 view FolioButton(folio: Folio) {
-  live best = game.records.best.get(folio.numeral)
+  live best = game.best_on(folio)
 
   <button class="plain folio" on.click={game.begin(folio)}>
     <span class="numeral">"{folio.numeral} "</span>
     <i>"{folio.title()} "</i>
-    <small>
-      if folio.is_own() { "own words" } else if @best is some(best) { {seconds(best.time)} }
-    </small>
+    <span class="bests">
+      if folio.is_own() { <small>"own words"</small> }
+      if @best?.time is some(time) { <small>"{seconds(time)} "</small> }
+      if @best?.mark is some(mark) { <small>"Hand {mark}"</small> }
+    </span>
     if folio.is_own() { return }
     for seal in Seal.all {
       <WaxSeal seal={seal} is_won={@best?.seals.has(seal) else false}/>
@@ -80,11 +76,18 @@ view WaxSeal(seal: Seal, is_won: Bool) {
       :swift => <Icon name={icons.feather}/>
       :spotless => <Icon name={icons.sparkle}/>
       :thrifty => <Icon name={icons.droplet}/>
+      :fair => <Icon name={icons.pen_tool}/>
     }
   </span>
 }
 
 pub view Results(page: Manuscript) {
+  // On a phone the sheet is above the panel, and the list or the focus may have scrolled it away.
+  task bring_sheet_into_view {
+    await next_draw()
+    window.scroll_to(0, 0)
+  }
+
   <section class="panel results">
     <h1>"The page is written"</h1>
     if game.failed_to_keep {
@@ -92,6 +95,7 @@ pub view Results(page: Manuscript) {
         "This browser couldn't keep the page. Save it before you leave."
       </div>
     }
+    <Verdict score={page.score}/>
     <dl class="figures">
       <Figure name="Your time" value={seconds(page.score.time)}/>
       <Figure name="The trial pen" value={seconds(page.trial_time)}/>
@@ -101,6 +105,8 @@ pub view Results(page: Manuscript) {
     <InkSum sum={page.ledger} drops={page.drops_taken}/>
     <ul class="seals">
       for seal in Seal.all {
+        // There was no Fair to win when an unmarked page was written.
+        if seal == :fair and page.score.hand is none { continue }
         is_won = page.score.seals.has(seal)
         <li class.earned={is_won}>
           <WaxSeal seal={seal} is_won={is_won}/>
@@ -125,4 +131,16 @@ pub view Results(page: Manuscript) {
       <button on.click={game.leave()}>"All pages"</button>
     </div>
   </section>
+}
+
+view Verdict(score: Score) {
+  <div class="verdict">
+    match score.hand {
+      some(hand) => <p><b>"Hand {hand.mark()}:"</b> " {hand.parts()}"</p>
+      none => <p>"Not marked"</p>
+    }
+    if is_scrawl(score.hand) {
+      <p class="scrawl">"A hand under 50 sets no time and wins no Swift."</p>
+    }
+  </div>
 }

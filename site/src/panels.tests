@@ -1,5 +1,5 @@
 import test_tabs { css, role }
-import ./player { color_on_sheet, open_game, start_first_folio }
+import ./player { color_on_sheet, mark_shown, open_game, start_first_folio }
 
 with test_tabs
 
@@ -9,13 +9,14 @@ test "a finished page is scored, remembered and followed by the next" {
   (tab, course) = (player.tab, copy player.course)
 
   // Meanwhile another tab finishes a page, and this one hasn't yet heard.
-  tab.store(:local, "records", `{"best":{"III":{"time":9000,"seals":[]}}}`, is_heard: false)
+  tab.store(:local, "marked-records", `{"best":{"III":{"time":9000,"seals":[]}}}`, is_heard: false)
   player.write_page()
   [time, trial, smears, ran_dry] = player.figures() else panic("there are four figures")
   expect (smears, ran_dry) == ("0", "0")
   expect trial == "{(F64(course.trial.total_time() / 100) / 10.0).to_fixed(1)} s"
   expect "22.0 s" < time < trial
   expect tab.texts(css(".earned b")) == ["Swift", "Spotless", "Thrifty"]
+  mark = mark_shown(tab)
   expect course.gates.all(
     gate => color_on_sheet(tab, course, course.guide.point_at(gate.at)).r < 110
   )
@@ -24,8 +25,11 @@ test "a finished page is scored, remembered and followed by the next" {
   expect tab.is_visible(role(:img, "A page that reads: oh my hand"))
   expect player.ink_sum() == "10.0 in the nib + 0.0 on the page = 10 drops"
   tab.reload()
-  expect tab.texts(css(".folios li"))[..3]
-    == ["I dip the quill {time} See your page", "II oh my hand", "III the ink is thin 9.0 s"]
+  expect tab.texts(css(".folios li"))[..3] == [
+    "I dip the quill {time} Hand {mark} See your page",
+    "II oh my hand",
+    "III the ink is thin 9.0 s",
+  ]
   expect tab.count(css(".seal.won")) == 3
 }
 
@@ -44,7 +48,7 @@ test "the list shows what's been won, and the pen is taken up at the first unwri
 test "records that can't be read don't stop the game" {
   set_time_limit(120s)
   tab = open_game()
-  tab.store(:local, "records", "a blot")
+  tab.store(:local, each("records", "marked-records"), "a blot")
   tab.reload()
   tab.click(css(".folios button", showing: "festina lente"))
   expect tab.is_visible(role(:img, "A page that reads: festina lente"))

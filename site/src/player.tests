@@ -26,6 +26,18 @@ pub fn start_first_folio() -> Player {
   Player { tab, course: Course(folios[0]) }
 }
 
+// The records from before there were marks, and those since.
+pub fn stored_records(tab: BrowserTab) -> List<Text?> {
+  ["records", "marked-records"].map(key => tab.stored(:local, key))
+}
+
+// The mark and its parts on a finished page.
+pub fn verdict(tab: BrowserTab) -> Text { tab.texts(css(".verdict p"))[0] }
+
+pub fn mark_shown(tab: BrowserTab) -> Int {
+  verdict(tab).cut(':').0.strip_prefix("Hand ")?.to_int() else panic("the page has a mark")
+}
+
 fn canvas_size(tab: BrowserTab) -> Vector {
   box = tab.bounding_box(css("canvas"))
   Vector { x: box.width, y: box.height }

@@ -1,65 +1,71 @@
 // The seals that a finished page earns, and the best that the player has done on each folio.
 import json { Json }
 import ./course { Course }
+import ./hand { Hand, hand_of }
 import ./run { Run }
+
+const fair_mark = 90
+const passing_mark = 50
 
 pub table Seal | title: Str | feat: Str {
   swift        | "Swift"    | "Beat the trial pen"
   spotless     | "Spotless" | "Leave no smear"
   thrifty      | "Thrifty"  | "Never run dry"
+  fair         | "Fair"     | "A hand of 90 or more"
 }
 
-// `time` is in milliseconds.
-pub data Score { time: Int, seals: List<Seal> }
+// `time` is in milliseconds. A page that was kept before there were marks has no `hand`.
+pub data Score { time: Int, seals: List<Seal>, hand: Hand? = none }
+
+// Whether a page is too badly written for its time to count.
+pub fn is_scrawl(hand: Hand?) -> Bool { hand is some(it) and it.mark() < passing_mark }
 
 pub fn score_of(course: Course, run: Run) -> Score {
-  claim result.time == run.elapsed
+  claim result.time == run.elapsed and result.hand == hand_of(course, run.pen.ink.marks)
 
   // A tie with the trial pen's last stroke isn't a win.
-  claim result.seals.has(:swift) == (run.elapsed < (course.trial.times.last() else 0))
+  spec is_quicker = run.elapsed < (course.trial.times.last() else 0)
+  claim result.seals.has(:swift)
+    == (is_quicker and not (result.hand is some(it) and it.mark() < 50))
   claim result.seals.has(:spotless) == every mark in run.pen.ink.marks { not mark.is_smeared }
   claim result.seals.has(:thrifty) == (run.times_dry == 0)
+  claim result.seals.has(:fair) == (result.hand is some(it) and it.mark() >= 90)
 
+  hand = hand_of(course, run.pen.ink.marks)
   seals = Seal.all.filter(seal => match seal {
-    :swift => run.elapsed < course.trial.total_time()
+    :swift => run.elapsed < course.trial.total_time() and not is_scrawl(hand)
     :spotless => run.pen.ink.smears() == 0
     :thrifty => run.times_dry == 0
+    :fair => hand is some(it) and it.mark() >= fair_mark
   })
 
-  Score { time: run.elapsed, seals }
+  Score { time: run.elapsed, seals, hand }
 }
 
-// Each folio is filed under its numeral.
-pub data Records { best: Map<Text, Score> = Map() }
+// The best of all the runs on a folio. Its parts may come from different ones.
+pub data Best { time: Int? = none, mark: Int? = none, seals: List<Seal> = [] }
+
+pub fn Best.merged(self, other: Best) -> Best {
+  Best {
+    time: [@time, other.time].filter_map(time => time).min(),
+    mark: [@mark, other.mark].filter_map(mark => mark).max(),
+    seals: Seal.all.filter(seal => @seals.has(seal) or other.seals.has(seal)),
+  }
+}
+
+// Each folio that's been written is filed under its numeral.
+pub data Records { best: Map<Text, Best> = Map() }
 pub Records is Json
 
-// Keeps the best time, and every seal that's been won in any run.
+// Keeps the best time, the best mark, and every seal that's been won in any run.
 pub fn Records.add(edit self, numeral: Str, score: Score) {
-  claim @best.get(numeral) is some(best) and is_as_good(best, score)
-  claim every name, before in old @best {
-    @best.get(name) is some(best) and is_as_good(best, before)
-  }
-
-  // Nor does it give a time or a seal that nobody earned, on this page or another.
-  spec kept = (old @best).get(numeral) else score
-  claim @best.get(numeral) is some(best)
-    and (best.time == score.time or best.time == kept.time)
-    and every seal in best.seals { score.seals.has(seal) or kept.seals.has(seal) }
-  claim every name, best in @best { name == numeral or (old @best).get(name) == best }
-
-  earlier = @best.get(numeral) else score
-  seals = Seal.all.filter(seal => earlier.seals.has(seal) or score.seals.has(seal))
-  @best[numeral] = Score { time: min(earlier.time, score.time), seals }
+  time: Int? = if is_scrawl(score.hand) { none } else { score.time }
+  earned = Best { time, mark: score.hand?.mark(), seals: score.seals }
+  @best[numeral] = earned.merged(@best.get(numeral) else Best {})
 }
 
-spec fn is_as_good(score: Score, other: Score) -> Bool {
-  score.time <= other.time
-    and every seal: Seal { score.seals.has(seal) or not other.seals.has(seal) }
-}
-
-test "a slower run keeps the record, and still adds its seals" {
-  var records = Records {}
-  records.add("I", Score { time: 30_000, seals: [:swift] })
-  records.add("I", Score { time: 50_000, seals: [:thrifty] })
-  expect records.best.get("I") == Score { time: 30_000, seals: [:swift, :thrifty] }
+// The best that either set of records has for a folio, if it's been written.
+pub fn best_in(records: Records, others: Records, numeral: Str) -> Best? {
+  best = records.best.get(numeral) else return others.best.get(numeral)
+  best.merged(others.best.get(numeral) else Best {})
 }

@@ -51,6 +51,12 @@ pub fn write_to(
 
 pub fn trial_angle(course: Course, at: Int) -> F64 { course.trial.marks[at].stroke.angle }
 
+// Along the guide, except at a thick gate.
+pub fn hairline_angle(course: Course, at: Int) -> F64 {
+  across = if course.gate_on(at)?.demand == :thick { 90.0 } else { 0.0 }
+  course.guide.steps[at].heading().angle() + across
+}
+
 test "a careful player finishes each folio without running dry" {
   expect_careful_finish(Course(folios[each(0..6)]))
 }
@@ -116,9 +122,9 @@ test "one wet crossing of a narrow loop is one smear, and spills half a drop" {
     == [1000, 1000, 1000]
 }
 
-test "all three seals can be won on each folio" {
+test "all four seals can be won on each folio" {
   course = Course(folios[each(0..6)])
-  expect score_of(course, play(course, true).0).seals == [:swift, :spotless, :thrifty]
+  expect score_of(course, play(course, true).0).seals == [:swift, :spotless, :thrifty, :fair]
 }
 
 test "Swift is for beating the trial pen, and not for a tie" {

@@ -2,7 +2,7 @@ import test_tabs { BrowserTab, becomes_true, css, in_row, open_blank_tab, role, 
 import ./course { Course }
 import ./folios { Folio, own_folio }
 import ./manuscript { written }
-import ./player { Player, color_on_sheet, fresh_dry_ink, open_game }
+import ./player { Player, color_on_sheet, fresh_dry_ink, mark_shown, open_game, stored_records }
 
 with test_tabs
 
@@ -67,6 +67,7 @@ test "a finished page is kept as it was, until it's finished again" {
   wait(2s)
   player.write_page()
   (faster, smeared, picture) = (player.figures(), results(tab), saved_picture(tab))
+  first_mark = mark_shown(tab)
   expect faster[2] == "1" and not tab.is_visible(warning)
   tab.press("backspace")
   tab.reload()
@@ -95,13 +96,14 @@ test "a finished page is kept as it was, until it's finished again" {
   player.take_up_pen()
   wait(6s)
   player.write_page()
-  (slower, spotless, records) = (player.figures(), results(tab), tab.stored(:local, "records"))
+  best_mark = max(first_mark, mark_shown(tab))
+  (slower, spotless, records) = (player.figures(), results(tab), stored_records(tab))
   expect slower[0] > faster[0] and slower[2] == "0"
   tab.click("All pages")
-  expect tab.texts(css(".folio"))[0] == "I dip the quill {faster[0]}"
+  expect tab.texts(css(".folio"))[0] == "I dip the quill {faster[0]} Hand {best_mark}"
   see(tab, "dip the quill")
   wait(1s)
-  expect results(tab) == spotless and tab.stored(:local, "records") == records
+  expect results(tab) == spotless and stored_records(tab) == records
 }
 
 test "two tabs keep each other's pages, and own words have one place" {
@@ -110,7 +112,7 @@ test "two tabs keep each other's pages, and own words have one place" {
   second.hide()
   finish(first, folios[0])
   first.click("All pages")
-  records = first.stored(:local, "records")
+  records = stored_records(first)
   first.hide()
   second.show()
   finish(second, own_folio(["o i"]))
@@ -129,7 +131,7 @@ test "two tabs keep each other's pages, and own words have one place" {
   expect results(first) == results(second)
   first.click("Copy a link for a friend")
   expect first.copied()?.ends_with("/?words=hello") == true
-  expect first.stored(:local, "records") == records
+  expect stored_records(first) == records
 }
 
 fn see_all_seven(tab: BrowserTab) {
@@ -158,7 +160,7 @@ test "the longest words open beside all six pages" {
   see_all_seven(tab)
 
   // These pages were never raced here, so looking at them would be the only way to a record.
-  expect tab.stored(:local, "records") is none
+  expect stored_records(tab) == [none, none]
 }
 
 type FullShelf {}
@@ -176,8 +178,9 @@ test "with no room for a page, the finish warns and the records are saved"
   expect tab.is_visible(warning)
   expect saved_picture(tab).size > 200_000
   (time, seals) = (tab.texts(css(".figures dd"))[0], tab.count(css(".earned")))
+  mark = mark_shown(tab)
   tab.reload()
-  expect tab.texts(css(".folios li"))[1] == "II oh my hand {time}"
+  expect tab.texts(css(".folios li"))[1] == "II oh my hand {time} Hand {mark}"
   expect seals > 0 and tab.count(css(".seal.won")) == seals
   see(tab, "dip the quill")
 }
