@@ -162,9 +162,17 @@ canvas { grid-area: stage; width: 100%; height: 100% }
 }
 
 .results .alert { border: 1px solid #ecc468 }
+
 .verdict { display: grid; gap: 0.4rem; font-variant-numeric: lining-nums }
 .verdict b { color: #ecc468; font-size: 1.35rem; font-weight: normal }
 .verdict .scrawl { color: #f5b19c; font-size: 0.9rem; font-style: italic }
+.verdict .fault-key { display: flex; justify-content: space-evenly; height: 1.9rem; border-radius: var(--radius); background: #f4e9cf; color: #21150f }
+.fault-key li { display: flex; align-items: center; gap: 0.3rem; margin: 0 }
+.fault-key svg { width: 1.2rem; fill: none; stroke-width: 2.2; stroke-linecap: round; stroke-linejoin: round }
+
+/* The panel is centered, so it keeps room for the key, or the button would move as it's pressed. */
+.results:not(:has(.fault-key)) { padding-bottom: 3.5rem }
+
 .results .figures { grid-template-columns: repeat(4, auto); justify-content: space-between }
 .results .seals { display: grid; grid-auto-columns: 1fr; grid-auto-flow: column; gap: 0.3rem; margin-block: 0.3rem }
 .seals li { display: grid; justify-items: center; align-content: start; margin: 0; color: #a89275; text-align: center }

@@ -25,6 +25,7 @@ pub var demonstration_time = 0.0
 // The finished page that's on the desk, whether it has just been written or was kept.
 pub var admired: Manuscript? = none
 pub var failed_to_keep = false
+pub var shows_faults = false
 
 pub live screen = match @admired {
   some(_) => Screen.admiring
@@ -47,6 +48,7 @@ fn lay_out(folio: Folio) {
   @advice = :begin_line
   @admired = none
   @failed_to_keep = false
+  @shows_faults = false
 }
 
 pub fn begin(folio: Folio) {
@@ -60,6 +62,8 @@ pub fn admire(page: Manuscript) {
   lay_out(page.folio())
   @admired = page
 }
+
+pub fn toggle_faults() { @shows_faults = not @shows_faults }
 
 pub fn leave() {
   lay_out(title_page)

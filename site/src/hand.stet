@@ -24,7 +24,9 @@ pub type Hand {
   pub readonly smears: List<Int>,
 }
   claim @strokes > 0 and @untrue.size <= @strokes
-  claim every faults in [@untrue, @kinks, @smears] { every at in faults { 0 <= at < @strokes } }
+  claim every faults in [@untrue, @kinks, @smears] {
+    every at in faults { 0 <= at < @strokes }
+  }
 
 pub Hand is Bytes
 

@@ -9,8 +9,9 @@ import ./keepsake
 import ./manuscript { Manuscript }
 import ./own_words { OwnWords }
 import ./race_bars { Figure, InkSum }
-import ./records { Score, Seal, is_scrawl }
+import ./records { Seal }
 import ./shelf
+import ./verdict { Verdict }
 
 pub view Contents() {
   var is_composing = false
@@ -84,6 +85,8 @@ view WaxSeal(seal: Seal, is_won: Bool) {
 pub view Results(page: Manuscript) {
   // On a phone the sheet is above the panel, and the list or the focus may have scrolled it away.
   task bring_sheet_into_view {
+    restart on game.shows_faults
+
     await next_draw()
     window.scroll_to(0, 0)
   }
@@ -95,7 +98,7 @@ pub view Results(page: Manuscript) {
         "This browser couldn't keep the page. Save it before you leave."
       </div>
     }
-    <Verdict score={page.score}/>
+    <Verdict hand={page.score.hand}/>
     <dl class="figures">
       <Figure name="Your time" value={seconds(page.score.time)}/>
       <Figure name="The trial pen" value={seconds(page.trial_time)}/>
@@ -131,16 +134,4 @@ pub view Results(page: Manuscript) {
       <button on.click={game.leave()}>"All pages"</button>
     </div>
   </section>
-}
-
-view Verdict(score: Score) {
-  <div class="verdict">
-    match score.hand {
-      some(hand) => <p><b>"Hand {hand.mark()}:"</b> " {hand.parts()}"</p>
-      none => <p>"Not marked"</p>
-    }
-    if is_scrawl(score.hand) {
-      <p class="scrawl">"A hand under 50 sets no time and wins no Swift."</p>
-    }
-  </div>
 }

@@ -20,13 +20,13 @@ fn shelve(tab: BrowserTab, finished: [Folio]) {
 
 fn offered(tab: BrowserTab) -> List<Text> { tab.texts(css(".folios li:has(.kept) i")) }
 
-fn see(tab: BrowserTab, title: Str) {
+pub fn see(tab: BrowserTab, title: Str) {
   tab.click(in_row(title, "See your page"))
   expect tab.is_visible("The page is written")
   expect tab.is_visible(role(:img, "A page that reads: {title}"))
 }
 
-fn begin(tab: BrowserTab, folio: Folio) -> Player {
+pub fn begin(tab: BrowserTab, folio: Folio) -> Player {
   if folio.is_own() {
     tab.click("Your own words")
     tab.type("What shall the page say?", folio.title())
@@ -46,9 +46,9 @@ fn finish(tab: BrowserTab, folio: Folio) {
 }
 
 // Its figures, ink sum and buttons, and then the seals that were won.
-fn results(tab: BrowserTab) -> List<Text> { tab.texts(css(".results, .earned b")) }
+pub fn results(tab: BrowserTab) -> List<Text> { tab.texts(css(".results, .earned b")) }
 
-fn saved_picture(tab: BrowserTab) -> List<u8> {
+pub fn saved_picture(tab: BrowserTab) -> List<u8> {
   earlier = tab.downloads().size
   tab.click("Save the page")
   expect becomes_true(10s, () => tab.downloads().size > earlier)

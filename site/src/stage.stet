@@ -5,6 +5,7 @@ import ./controls
 import ./game
 import ./paint/brush { Brush, look_through }
 import ./paint/cues { Flash, flash_time, paint_cue, paint_flash }
+import ./paint/faults { paint_faults }
 import ./paint/scene { paint_demonstration, paint_page, paint_race }
 import ./paint/sheet { sheet_of }
 import ./sound
@@ -34,12 +35,19 @@ fn animate(canvas: HTMLCanvasElement) {
 
 // All that the picture depends on while nothing's moving. To spare the battery, it's then painted
 // only once a second.
-data Still { screen: game.Screen, camera: Camera, pixels_across: Int, second: F64 }
+data Still {
+  screen: game.Screen,
+  shows_faults: Bool,
+  camera: Camera,
+  pixels_across: Int,
+  second: F64,
+}
 
 fn still_at(now: F64, canvas: HTMLCanvasElement) -> Still? {
   if not game.is_at_rest() { return none }
   Still {
     screen: game.screen,
+    shows_faults: game.shows_faults,
     camera: @camera,
     pixels_across: canvas.width,
     second: (now / 1000.0).floor(),
@@ -75,6 +83,9 @@ fn paint(brush: Brush, now: F64) {
     paint_demonstration(brush, game.course, game.demonstration_time.to_int_clamped(), in_view)
   } else if game.admired is some(page) {
     paint_page(brush, game.course.guide, page.marks, game.admiring_time(), in_view)
+    if game.shows_faults and page.score.hand is some(hand) {
+      paint_faults(brush, page.marks, hand, 1.0 / @camera.scale)
+    }
   } else {
     paint_race(brush, game.course, game.run, in_view)
   }

@@ -57,7 +57,7 @@ fn Shade.channel(self, full: Int, pale: Int, wet: Int) -> Int {
 
 // Traces the shape that the nib's edge sweeps. It's a hairline thicker each way, so that an
 // edgewise stroke shows and neighbors overlap. All wind the same way, so that overlaps are filled.
-fn trace_stroke(brush: Brush, stroke: Stroke) {
+pub fn trace_stroke(brush: Brush, stroke: Stroke) {
   along = Vector.at_angle(stroke.angle)
   edge = if along.cross(stroke.travel()) < 0.0 { -along } else { along }
   (half, lip) = (edge * nib_width / 2.0, edge.quarter_turned() * hairline / 2.0)
