@@ -200,5 +200,11 @@ canvas { grid-area: stage; width: 100%; height: 100% }
 }
 
 .help { width: min(38rem, 94vw) }
+
+/* The rules scroll by themselves, or the focus on Close would open a long help at its end. */
+.help[open] { display: grid; grid-template-rows: auto minmax(0, 1fr) auto; justify-items: start }
+.help .rules { border-bottom: 1px solid #86601a; overflow-y: auto }
+.help .rules p:first-child { margin-top: 0 }
+
 .help p { color: inherit }
 .help b, dialog h2 { color: #ecc468 }

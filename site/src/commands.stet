@@ -51,30 +51,42 @@ pub view Help() {
   if @shows_help {
     <dialog.Dialog class="help" aria-label="How to play" on.close={@shows_help = false}>
       <h2>"How to play"</h2>
-      <Rule name="Steer.">
-        "Click the nib and lead it along the red line with the mouse, a finger or the arrow keys. "
-        "It drags if you stray."
-      </Rule>
-      <Rule name="Twist.">
-        "Hold A or D, turn the wheel, or hold a button at the bottom. The nib is thick and thirsty "
-        "when it lies across the line, and thin when it lies along it."
-      </Rule>
-      <Rule name="Gates.">
-        "Lay the nib the same way as the gate, which then turns green. A bar wants a thick stroke, "
-        "and a slot wants a thin one."
-      </Rule>
-      <Rule name="Wet ink.">
-        "Crossing blue ink makes you skid, and spills up to half a drop. Hairlines dry soonest, so "
-        "go into a loop thin. Going back along a wet stem is safe, but cutting across it smears."
-      </Rule>
-      <Rule name="Wells.">
-        "They're spaced by what the trial pen used, and that's the ghost you race. Run dry, and you "
-        "go back to the last one."
-      </Rule>
-      <shortcuts.Sheet commands={@commands}/>
-      <button class="primary" on.click={@shows_help = false}>"Close"</button>
+      <Rules/>
+      <button class="primary" autofocus on.click={@shows_help = false}>"Close"</button>
     </dialog.Dialog>
   }
+}
+
+view Rules() {
+  <div class="rules" tabindex="0">
+    <Rule name="Steer.">
+      "Click the nib and lead it along the red line with the mouse, a finger or the arrow keys. "
+      "It drags if you stray."
+    </Rule>
+    <Rule name="Twist.">
+      "Hold A or D, turn the wheel, or hold a button at the bottom. The nib is thick and thirsty "
+      "when it lies across the line, and thin when it lies along it."
+    </Rule>
+    <Rule name="Gates.">
+      "Lay the nib the same way as the gate, which then turns green. A bar wants a thick stroke, "
+      "and a slot wants a thin one."
+    </Rule>
+    <Rule name="Wet ink.">
+      "Crossing blue ink makes you skid, and spills up to half a drop. Hairlines dry soonest, so "
+      "go into a loop thin. Going back along a wet stem is safe, but cutting across it smears."
+    </Rule>
+    <Rule name="Wells.">
+      "They're spaced by what the trial pen used, and that's the ghost you race. Run dry, and you "
+      "go back to the last one."
+    </Rule>
+    <Rule name="Hand.">
+      "Your mark is the percentage of strokes that are true: near the line, and about as wide as "
+      "the trial pen's. Keep the nib on the pale edge for that. A kink, from twisting over 20° "
+      "between two strokes, costs 2, and a smear costs 3. A hand of 90 wins the Fair seal, and one "
+      "under 50 sets no time and wins no Swift. At the finish, you can see the faults."
+    </Rule>
+    <shortcuts.Sheet commands={@commands}/>
+  </div>
 }
 
 view Rule(name: Str, children: view()) {

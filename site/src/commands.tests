@@ -39,6 +39,17 @@ test "the help says which touches of wet ink smear" {
   expect tab.has_text(rule, "Going back along a wet stem is safe, but cutting across it smears.")
 }
 
+test "the help opens at its start on a phone, and explains the hand" {
+  set_time_limit(120s)
+  tab = open_game()
+  tab.resize(320, 640)
+  tab.click("How to play")
+  expect tab.bounding_box(css(".help p", showing: "Steer.")).y > 0.0 and tab.is_focused("Close")
+  for words in ["true", "pale edge", "kink", "Fair", "under 50", "faults"] {
+    expect tab.has_text(css(".help p", showing: "Hand."), words)
+  }
+}
+
 test "starting over wipes the page, and leaving it half written records nothing" {
   set_time_limit(120s)
   var player = start_first_folio()
