@@ -1,4 +1,5 @@
-import ./run { play }
+import ./records { Seal }
+import ./run { hairline_angle, play, write_to }
 
 // A page as a player writes it who waits for wet ink, or as one who doesn't.
 pub fn written(folio: Folio, is_careful: Bool = true) -> Manuscript {
@@ -39,4 +40,49 @@ test "a page that doesn't fit its words can't be read, even with a good checksum
     Manuscript { ..page, numeral: "I" },
   )
   expect read_manuscript(unfit.packed(), unfit.numeral) is none
+}
+
+// The types as they were before there were marks.
+data UnmarkedScore { time: Int, seals: List<Seal> }
+
+data UnmarkedPage {
+  numeral: Text,
+  lines: List<Text>,
+  marks: List<Mark>,
+  ledger: Ledger,
+  drops_taken: Int,
+  score: UnmarkedScore,
+  trial_time: Int,
+  times_dry: Int,
+}
+
+UnmarkedPage is Bytes
+
+// Page I in hairline, as the game kept it then. The checksum was taken from that game's own file.
+pub fn unmarked_file() -> List<u8> {
+  course = Course(folios[0])
+  var run = Run()
+  write_to(edit run, course, course.length(), at => hairline_angle(course, at))
+  contents = bytes.encode(UnmarkedPage {
+    numeral: "I",
+    lines: ["dip the", "quill"],
+    marks: run.pen.ink.marks,
+    ledger: Ledger { on_page: 108, in_nib: 92 },
+    drops_taken: 20,
+    score: UnmarkedScore { time: 19_020, seals: [:swift, :spotless, :thrifty] },
+    trial_time: 53_205,
+    times_dry: 0,
+  })
+
+  var file = List<u8>()
+  file.put_be32(crc32(0, contents))
+  file.extend(contents)
+  file
+}
+
+test "a page that was kept before there were marks has its old score, and no mark" {
+  file = unmarked_file()
+  expect (file.be32(0), file.size) == (3_824_446_938, 280_436)
+  page = read_manuscript(file, "I") else panic("it can be read")
+  expect page.score == Score { time: 19_020, seals: [:swift, :spotless, :thrifty], hand: none }
 }

@@ -1,5 +1,7 @@
-import test_tabs { css, role }
-import ./player { color_on_sheet, mark_shown, open_game, start_first_folio }
+import test_tabs { BrowserTab, css, role }
+import ./player { color_on_sheet, mark_shown, open_game, start_first_folio, verdict }
+import ./run { hairline_angle, trial_angle }
+import ./shelf { begin, see }
 
 with test_tabs
 
@@ -52,4 +54,47 @@ test "records that can't be read don't stop the game" {
   tab.reload()
   tab.click(css(".folios button", showing: "festina lente"))
   expect tab.is_visible(role(:img, "A page that reads: festina lente"))
+}
+
+const under_fifty = "A hand under 50 sets no time and wins no Swift."
+
+// Returns the time that the finish shows.
+fn finish_hairline_page(tab: BrowserTab) -> Text {
+  var player = begin(tab, folios[0])
+  player.write_page_at_angles(hairline_angle)
+  expect mark_shown(tab) < 50 and tab.is_visible(under_fifty)
+  expect tab.texts(css(".earned b")) == ["Spotless", "Thrifty"]
+  player.figures()[0]
+}
+
+test "a hairline page sets no time, and a fair one wins every seal" {
+  set_time_limit(20m)
+  tab = open_game()
+  first_row = css(".folios li:first-child")
+  quicker = finish_hairline_page(tab)
+  poor = mark_shown(tab)
+  tab.click("All pages")
+  expect tab.texts(first_row) == ["I dip the quill Hand {poor} See your page"]
+  tab.click("Take up the pen")
+  expect tab.is_visible(role(:img, "A page that reads: oh my hand"))
+  tab.click("All pages")
+
+  var player = begin(tab, folios[0])
+  player.write_page_at_angles(trial_angle)
+  (time, mark, parts) = (player.figures()[0], mark_shown(tab), verdict(tab))
+  expect mark >= 95 and parts.ends_with(" 0 kinks, 0 smears") and time > quicker
+  expect tab.texts(css(".earned b")) == ["Swift", "Spotless", "Thrifty", "Fair"]
+  expect not tab.is_visible(under_fifty)
+  tab.reload()
+  expect tab.texts(first_row) == ["I dip the quill {time} Hand {mark} See your page"]
+  see(tab, "dip the quill")
+  expect verdict(tab) == parts
+  tab.click("All pages")
+
+  expect finish_hairline_page(tab) < time
+  tab.click("All pages")
+  expect tab.texts(first_row) == ["I dip the quill {time} Hand {mark} See your page"]
+  expect tab.count(css(".seal.won")) == 4
+  see(tab, "dip the quill")
+  expect tab.is_visible(under_fifty)
 }

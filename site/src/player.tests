@@ -4,12 +4,13 @@ import ./camera { Camera }
 import ./course { Course }
 import ./folios { folios }
 import ./paint/sheet { sheet_of }
+import ./stroke { turn_between }
 import ./vector { Vector }
 
 pub const fresh_dry_ink = TestColor { r: 30, g: 22, b: 30, a: 255 }
 
-// `at` is the step that the pointer has been taken to.
-pub data Player { tab: BrowserTab, course: Course, at: Int = 0 }
+// `at` is the step that the pointer has been taken to, and `angle` is where the wheel has left the nib.
+pub data Player { tab: BrowserTab, course: Course, at: Int = 0, angle: F64 = 40.0 }
 
 // In a window as wide and low as this a whole line fits, so the page keeps still.
 pub fn open_game(address: Str = "/") -> BrowserTab {
@@ -93,8 +94,12 @@ pub fn Player.hold_key(self, key: Str, time: Duration) {
   @tab.key_up(key)
 }
 
-// Turns the wheel, which twists the nib by this many degrees in the next frame.
-pub fn Player.twist(self, degrees: F64) { @tab.scroll_by(css("canvas"), 0.0, -degrees / 0.12) }
+// Turns the wheel, which brings the nib to an angle in the next frame.
+pub fn Player.twist_to(edit self, angle: F64) {
+  turn = turn_between(@angle, angle)
+  if turn != 0.0 { @tab.scroll_by(css("canvas"), 0.0, -turn / 0.12) }
+  @angle = angle
+}
 
 pub fn Player.advice(self) -> Text { @tab.texts(css(".bottom-bar p")).join("") }
 pub fn Player.ink_sum(self) -> Text { @tab.texts(css(".ink-sum")).join("") }
@@ -131,5 +136,26 @@ pub fn Player.write_page(edit self) {
     @take_up_pen()
     @write_to(line.end)
     wait(1s)
+  }
+}
+
+// Writes up to a step on the same line, turning the wheel as it goes, and waiting for wet ink.
+pub fn Player.write_at_angles(edit self, end: Int, angle_at: fn(Course, Int) -> F64) {
+  while @at < end {
+    is_at_gate = @course.gate_on(@at) is not none
+    @twist_to(angle_at(@course, @at))
+    @trace_to(min(min(@at + 12, end), @course.next_gate(@at + 1)?.at else end), pace: 100ms)
+    if is_at_gate { wait(200ms) }
+    while @advice().starts_with("Blue ink") { wait(300ms) }
+  }
+
+  wait(500ms)
+}
+
+pub fn Player.write_page_at_angles(edit self, angle_at: fn(Course, Int) -> F64) {
+  for line in copy @course.guide.lines {
+    @take_up_pen()
+    @write_at_angles(line.end, angle_at)
+    wait(1500ms)
   }
 }

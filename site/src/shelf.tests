@@ -1,7 +1,8 @@
 import test_tabs { BrowserTab, becomes_true, css, in_row, open_blank_tab, role, wait }
 import ./course { Course }
 import ./folios { Folio, own_folio }
-import ./manuscript { written }
+import ./manuscript { unmarked_file, written }
+import ./run { trial_angle }
 import ./player { Player, color_on_sheet, fresh_dry_ink, mark_shown, open_game, stored_records }
 
 with test_tabs
@@ -253,4 +254,34 @@ test "seven kept pages fit a small phone, and the last opens in view" {
   expect tab.bounding_boxes(css(".kept")).all(box => box.height >= 32.0)
   see(tab, widest.title())
   expect tab.bounding_box(css("canvas")).y == 0.0
+}
+
+test "what was stored before there were marks stays, and gains a mark only by being written" {
+  set_time_limit(10m)
+  tab = open_game()
+  records = `{"best":{"I":{"time":19020,"seals":["swift","spotless","thrifty"]}}}`
+  tab.store(:local, "records", records)
+  tab.store_file("page/I", unmarked_file())
+  tab.reload()
+  expect tab.texts(css(".folio"))[0] == "I dip the quill 19.0 s" and tab.count(css(".seal.won")) == 3
+  expect tab.name_of(css(".folios li:first-child .seal:not(.won)")) == "Fair, not won"
+
+  see(tab, "dip the quill")
+  expect tab.texts(css(".verdict")) == ["Not marked"]
+  expect tab.texts(css(".figures dd")) == ["19.0 s", "53.2 s", "0", "0"]
+  expect tab.is_visible("9.2 in the nib + 10.8 on the page = 20 drops")
+  expect tab.texts(css(".earned b")) == ["Swift", "Spotless", "Thrifty"]
+  tab.click("All pages")
+
+  var player = begin(tab, folios[0])
+  player.write_page_at_angles(trial_angle)
+  mark = mark_shown(tab)
+  tab.reload()
+  expect tab.texts(css(".folio"))[0] == "I dip the quill 19.0 s Hand {mark}"
+  expect tab.count(css(".seal.won")) == 4 and tab.stored(:local, "records") == records
+
+  // A tab that's still running the old game finishes page II.
+  tab.store(:local, "records", records.replace(`}}}`, `},"II":{"time":9000,"seals":[]}}}`))
+  expect tab.texts(css(".folio"))[..2]
+    == ["I dip the quill 19.0 s Hand {mark}", "II oh my hand 9.0 s"]
 }

@@ -42,14 +42,14 @@ test "a wet crossing is ringed in blue until it's dry" {
 
 test "the pale edge stays at the trial pen's angle, and a nib that's far from it is told" {
   set_time_limit(120s)
-  player = start_first_folio()
+  var player = start_first_folio()
   spots = [40.0, 70.0].map(angle => player.beside(0) - Vector.at_angle(angle) * 40.0)
   player.take_up_pen()
-  player.twist(30.0)
+  player.twist_to(70.0)
   wait(200ms)
   expect spots.map(spot => player.color_of(spot).b == 255) == [true, false]
   expect player.advice() == "Lay the nib on the pale edge for a fair hand."
-  player.twist(-15.0)
+  player.twist_to(55.0)
   wait(200ms)
   expect player.advice() == "Follow the red line to the next well."
   expect player.mark_so_far() == "–"
