@@ -1,4 +1,10 @@
 import test_tabs { css, wait }
+import ./course { Course }
+import ./folios { folios }
+import ./lookout { advise, wet_crossing }
+import ./records { score_of }
+import ./run { Run }
+import ./stroke { turn_between }
 import ./player { Player, fresh_dry_ink, start_first_folio }
 
 with test_tabs
@@ -111,4 +117,43 @@ test "the nib twists just while its key or its button is held, whichever was let
   if not keeps_button { player.tab.pointer_up() }
   wait(400ms)
   expect is_gate_open(player) == (keeps_key or keeps_button)
+}
+
+// Of the eight ways that the arrow keys can point, the one that leads on and is nearest the guide.
+fn best_arrows(course: Course, run: Run) -> Vector? {
+  here = course.guide.point_at(run.pen.at())
+  List
+    .filled_by(8, eighth => Vector.at_angle(45.0 * F64(eighth)) * arrow_reach)
+    .filter(way => (run.pull(course, here + way)?.lead else 0) > 0)
+    .min_by(way => run.pull(course, here + way)?.miss.length() else panic("it pulls"))
+}
+
+// A turns the nib one way, and D the other. A shut gate comes first, and then the pale edge.
+fn best_twist(course: Course, run: Run) -> F64 {
+  if advise(course, run, none) is :twist(_, is_clockwise)
+      and course.gate_on(run.pen.at()) is not none {
+    return if is_clockwise { -1.0 } else { 1.0 }
+  }
+
+  turn = turn_between(run.pen.angle, course.trial.marks[run.pen.at()].stroke.angle)
+  if turn.abs() < 4.0 { 0.0 } else { turn / turn.abs() }
+}
+
+// The keys change only 20 times a second.
+test "each page can win Fair with the arrow keys, A and D alone" {
+  set_time_limit(120s)
+  course = Course(folios[each(0..6)])
+  var run = Run()
+  while run.phase != :finished and run.now < 300_000 {
+    run.take_up_pen()
+    waits = wet_crossing(course, run) is some(crossing) and crossing.at < run.pen.at() + 24
+    arrows = if waits { none } else { best_arrows(course, run) }
+    twist = best_twist(course, run)
+    for _ in 0..3 {
+      run.twist(twist * degrees_per_ms * 16.0)
+      _ = run.advance(course, arrows.map(way => course.guide.point_at(run.pen.at()) + way), 16.0)
+    }
+  }
+
+  expect run.phase == :finished and score_of(course, run).seals.has(:fair)
 }

@@ -1,7 +1,9 @@
 import test_tabs { becomes_true, css, wait }
 import ./course { Course }
-import ./folios { folios }
-import ./player { Player, open_game, start_first_folio }
+import ./folios { folios, own_folio }
+import ./player { Player, open_game, start_first_folio, verdict }
+import ./run { trial_angle }
+import ./shelf { begin }
 
 with test_tabs
 
@@ -117,4 +119,38 @@ test "a twist costs the hand only once it's on the page" {
   player.trace_to(200)
   wait(500ms)
   expect player.mark_so_far() == "87"
+}
+
+test "the mark is back to what it was at the well after running dry, and the finish agrees" {
+  set_time_limit(5m)
+  var player = begin(open_game(), own_folio(["i"]))
+  well = player.course.legs[1].from
+  player.take_up_pen()
+  player.twist_to(25.0)
+  player.trace_to(well)
+  wait(500ms)
+  at_well = player.mark_so_far()
+  expect player.ink_sum().starts_with("9.") and "10" < at_well < "99"
+
+  // The twist makes a kink, the first loop is still wet, and the rest is written broadside.
+  player.twist_to(-30.0)
+  player.trace_to(well + 40, pace: 100ms)
+  wait(1500ms)
+  expect player.figures()[2] == "1" and player.mark_so_far() != at_well
+  while not player.advice().starts_with("Take up the nib again.") {
+    expect player.at < player.course.legs[2].from + 96
+    player.twist_to(player.course.guide.steps[player.at].heading().angle() + 90.0)
+    player.trace_to(player.at + 8, pace: 100ms)
+  }
+
+  expect player.figures()[2..] == ["0", at_well]
+  player.at = well
+  player.twist_to(25.0)
+  player.take_up_pen()
+  player.trace_to(well + 4)
+  player.write_at_angles(player.course.length() - 16, trial_angle)
+  nearly_done = player.mark_so_far()
+  player.write_at_angles(player.course.length(), trial_angle)
+  expect verdict(player.tab) == "Hand {nearly_done}: {nearly_done}% true, 0 kinks, 0 smears"
+  expect player.figures()[2..] == ["0", "1"]
 }

@@ -4,6 +4,7 @@ import random
 import ./course { Course }
 import ./folios { Folio, folios }
 import ./guide { Step }
+import ./hand { hand_of }
 import ./ink { Mark }
 import ./run { Event, Run }
 import ./stroke { Stroke }
@@ -43,7 +44,7 @@ fn model_crosses(steps: [Step], late: Stroke, early: Stroke) -> Bool {
   0.0 <= along_late <= 1.0 and 0.0 <= along_early <= 1.0
 }
 
-data ModelMark { stroke: Stroke, dries_at: F64 }
+data ModelMark { stroke: Stroke, dries_at: F64, is_smeared: Bool }
 
 // `clock` and `page` are the model's, and `tally` is all that the run has reported.
 data Race {
@@ -86,7 +87,33 @@ fn Race.check_new_mark(edit self, mark: Mark) {
     expect if gate.demand == :thick { width >= 21.0 } else { width <= 9.0 }
   }
 
-  @page.push(ModelMark { stroke, dries_at: @clock + (250.0 + 125.0 * model_width(stroke)).round() })
+  @page.push(ModelMark {
+    stroke,
+    is_smeared: mark.is_smeared,
+    dries_at: @clock + (250.0 + 125.0 * model_width(stroke)).round(),
+  })
+}
+
+// Checks the faults and the mark against the model's page, which has lost what was taken back.
+fn Race.check_hand(self) {
+  var untrue = List<Int>(), kinks = List<Int>(), smears = List<Int>()
+  for at, mark in @page {
+    stroke = mark.stroke
+    too_wide = model_width(stroke) - model_width(@course.trial.marks[at].stroke)
+    is_astray = model_distance(stroke.to, @course.guide.steps[at].to) > 12.0
+    if too_wide.abs() > 5.0 or is_astray { untrue.push(at) }
+    if mark.is_smeared { smears.push(at) }
+    earlier = @page.get(at - 1)?.stroke else continue
+    is_turned = (stroke.angle - earlier.angle).to_radians().sin().abs() > 20.0.to_radians().sin()
+    if is_turned and model_distance(earlier.to, stroke.from) < 0.001 { kinks.push(at) }
+  }
+
+  found = hand_of(@course, @run.pen.ink.marks)
+  expect (found is none) == @page.is_empty()
+  hand = found else return
+  expect (hand.untrue, hand.kinks, hand.smears) == (untrue, kinks, smears)
+  percentage = (F64(100 * (@page.size - untrue.size)) / F64(@page.size)).floor()
+  expect F64(hand.mark()) == max(0.0, percentage - F64(2 * kinks.size + 3 * smears.size))
 }
 
 fn Race.ahead(self, lead: Int) -> Vector {
@@ -121,8 +148,13 @@ fn Race.finish_thinly(edit self) {
 fn race_recklessly(seed: u32) -> Race {
   var chance = random.new(seed)
   var race = Race { course: Course(Folio { ..folios[5], lines: ["fly by", "elk"] }) }
-  for _ in 0..chance.below(160) { race.flail(edit chance) }
+  for _ in 0..chance.below(160) {
+    race.flail(edit chance)
+    race.check_hand()
+  }
+
   race.finish_thinly()
+  race.check_hand()
   race
 }
 

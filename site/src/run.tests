@@ -197,6 +197,28 @@ test "a nib that's held broadside runs dry, and goes back to its well with the i
   expect score_of(course, run).seals == [:spotless]
 }
 
+test "running dry takes a kink and a smear back with the ink" {
+  // The first loop is before the first well that's reached on page VI, and after it on page II.
+  (course, leg) = each((Course(folios[5]), 0), (Course(folios[1]), 1))
+  well = course.legs[leg].from
+  var run = Run()
+  write_to(edit run, course, well, at => trial_angle(course, at))
+  at_well = hand_of(course, run.pen.ink.marks)
+  expect at_well?.mark() == (if leg == 0 { none } else { some(100) })
+
+  broadside = course.guide.steps.map(step => step.heading().angle() + 90.0)
+  write_to(edit run, course, well + 5, at => trial_angle(course, at) + 45.0 * F64(at - well))
+  write_to(edit run, course, 320, at => trial_angle(course, at), minds_wet_ink: false)
+  write_to(edit run, course, course.length(), at => broadside[at])
+  spoiled = hand_of(course, run.pen.ink.marks) else panic("there are strokes")
+  expect not spoiled.kinks.is_empty() and not spoiled.smears.is_empty()
+  _ = run.advance(course, none, 5000.0)
+  expect run.phase == :sent_back and hand_of(course, run.pen.ink.marks) == at_well
+
+  write_to(edit run, course, course.length(), at => trial_angle(course, at))
+  expect score_of(course, run).hand?.parts() == "100% true, 0 kinks, 0 smears"
+}
+
 test "ink dries while the pen is lifted, but nothing happens in a pause" {
   course = Course(folios[0])
   var run = Run()
