@@ -32,7 +32,54 @@ pub Hand is Bytes
 
 // The hand of the marks that have been made on a course, if there are any.
 pub fn hand_of(course: Course, marks: [Mark]) -> Hand? {
+  claim (result is none) == marks.is_empty()
+
+  // Every fault is listed once, and nothing else is.
+  spec written = range_list(0, marks.size)
+  claim if result is some(hand) {
+    hand.strokes == marks.size
+      and hand.untrue == written.filter(at => not should_be_true(course, marks[at].stroke, at))
+      and hand.kinks == written.filter(at => should_be_kink(course, marks, at))
+      and hand.smears == written.filter(at => marks[at].is_smeared)
+  }
+
   judge(marks, course.trial.marks, course.guide.steps)
+}
+
+spec fn should_be_true(course: Course, stroke: Stroke, at: Int) -> Bool {
+  (stroke.width() - course.trial.marks[at].stroke.width()).abs() <= 5.0 + 1e-9
+    and stroke.to.distance_to(course.guide.steps[at].to).abs() <= 12.0 + 1e-9
+}
+
+spec fn should_be_kink(course: Course, marks: [Mark], at: Int) -> Bool {
+  at > 0
+    and course.guide.steps[at - 1].to == course.guide.steps[at].from
+    and not turn_between(marks[at - 1].stroke.angle, marks[at].stroke.angle).abs() <= 20.0 + 1e-9
+}
+
+// Neither time, nor ink, nor what was written and taken back has any say in the mark.
+pub proof fn depends_only_on_the_page(course: Course, marks: [Mark], others: [Mark]) {
+  require marks.size == others.size <= course.length()
+  require every at, mark in marks {
+    identical(mark.stroke, others[at].stroke) and mark.is_smeared == others[at].is_smeared
+  }
+
+  claim if hand_of(course, marks) returns first {
+    if hand_of(course, others) returns second { first == second }
+  }
+
+  spec written = range_list(0, marks.size)
+  proof filter_same(
+    written,
+    at => not should_be_true(course, marks[at].stroke, at),
+    at => not should_be_true(course, others[at].stroke, at),
+  )
+  proof filter_same(
+    written,
+    at => should_be_kink(course, marks, at),
+    at => should_be_kink(course, others, at),
+  )
+  proof filter_same(written, at => marks[at].is_smeared, at => others[at].is_smeared)
 }
 
 fn judge(marks: [Mark], exemplar: [Mark], steps: [Step]) -> Hand? {
@@ -65,9 +112,19 @@ pub fn is_sharp_turn(from: F64, to: F64) -> Bool {
 
 fn is_within(difference: F64, leeway: F64) -> Bool { difference.abs() <= leeway + rounding }
 
-pub fn Hand.percent_true(self) -> Int { (@strokes - @untrue.size) * 100 / @strokes }
+pub fn Hand.percent_true(self) -> Int {
+  claim result * @strokes <= (@strokes - @untrue.size) * 100 < (result + 1) * @strokes
+
+  (@strokes - @untrue.size) * 100 / @strokes
+}
 
 pub fn Hand.mark(self) -> Int {
+  claim result == max(0, @percent_true() - 2 * @kinks.size - 3 * @smears.size)
+  claim 0 <= result <= 100
+
+  // No fault is rounded away, however long the page.
+  claim (result == 100) == (@untrue.is_empty() and @kinks.is_empty() and @smears.is_empty())
+
   max(0, @percent_true() - kink_cost * @kinks.size - smear_cost * @smears.size)
 }
 

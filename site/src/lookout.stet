@@ -57,6 +57,21 @@ pub fn advise(course: Course, run: Run, aim: Vector?) -> Advice {
     }
   }
 
+  // The pale edge never draws a player away from a gate, or from anything else that's pressing.
+  spec is_clear = run.phase == :writing
+    and every gate in course.gates { not run.pen.at() <= gate.at <= run.pen.at() + 60 }
+  spec is_off = run.pen.at() < course.length()
+    and is_sharp_turn(run.pen.angle, course.trial.marks[run.pen.at()].stroke.angle)
+  claim if result == :follow { not (is_clear and is_off) }
+  claim if result == :lay_nib {
+    is_clear
+      and is_off
+      and run.pen.skid == 0
+      and not run.pen.ink.is_low()
+      and wet_crossing(course, run) is none
+      and (aim is none or run.pull(course, aim) is not none)
+  }
+
   match run.phase {
     :lifted => :begin_line
     :sent_back => :try_again

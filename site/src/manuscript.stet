@@ -5,6 +5,7 @@ import ./course { Course }
 import ./figures { Ledger, ledger_of }
 import ./folios { Folio, folios, own_folio }
 import ./guide { Guide }
+import ./hand { hand_of }
 import ./ink { Mark, specks_per_drop }
 import ./records { Score, score_of }
 import ./run { Run }
@@ -39,6 +40,9 @@ pub fn Manuscript.new(course: Course, run: Run) -> Manuscript {
   claim identical(result.marks, run.pen.ink.marks) and result.smears() == run.pen.ink.smears()
   claim result.drops_taken == run.pen.ink.drops_taken and result.times_dry == run.times_dry
   claim result.score == score_of(course, run) and result.trial_time == course.trial.total_time()
+
+  // It's marked as the race marked it, by the strokes that are kept with it.
+  claim result.score.hand == hand_of(course, result.marks)
 
   Manuscript {
     numeral: course.folio.numeral,

@@ -9,7 +9,8 @@ import ./vector { Vector }
 
 pub const fresh_dry_ink = TestColor { r: 30, g: 22, b: 30, a: 255 }
 
-// `at` is the step that the pointer has been taken to, and `angle` is where the wheel has left the nib.
+// `at` is the step that the pointer has been taken to, and `angle` is where the wheel has left the
+// nib.
 pub data Player { tab: BrowserTab, course: Course, at: Int = 0, angle: F64 = 40.0 }
 
 // In a window as wide and low as this a whole line fits, so the page keeps still.

@@ -59,6 +59,27 @@ pub Records is Json
 
 // Keeps the best time, the best mark, and every seal that's been won in any run.
 pub fn Records.add(edit self, numeral: Str, score: Score) {
+  spec before = (old @best).get(numeral) else Best {}
+  claim every name, earlier in old @best {
+    @best.get(name) is some(best) and is_as_good(best, earlier)
+  }
+
+  // A page under 50 leaves the best time as it was, and any other page's time counts.
+  spec is_under_fifty = score.hand is some(hand) and hand.mark() < 50
+  claim @best.get(numeral) is some(best)
+    and if is_under_fifty {
+      best.time == before.time
+    } else {
+      best.time is some(it) and it <= score.time
+    }
+
+  // Its mark and seals always count. Nothing's given that nobody earned, on this page or another.
+  spec offered = Best { time: score.time, mark: score.hand?.mark(), seals: score.seals }
+  claim @best.get(numeral) is some(best)
+    and is_as_good(best, Best { ..offered, time: none })
+    and comes_from(best, before, offered)
+  claim every name, best in @best { name == numeral or (old @best).get(name) == best }
+
   time: Int? = if is_scrawl(score.hand) { none } else { score.time }
   earned = Best { time, mark: score.hand?.mark(), seals: score.seals }
   @best[numeral] = earned.merged(@best.get(numeral) else Best {})
@@ -66,6 +87,25 @@ pub fn Records.add(edit self, numeral: Str, score: Score) {
 
 // The best that either set of records has for a folio, if it's been written.
 pub fn best_in(records: Records, others: Records, numeral: Str) -> Best? {
+  claim (result is none) == (not records.best.has(numeral) and not others.best.has(numeral))
+  spec first = records.best.get(numeral) else Best {}
+  spec second = others.best.get(numeral) else Best {}
+  claim if result is some(best) {
+    is_as_good(best, first) and is_as_good(best, second) and comes_from(best, first, second)
+  }
+
   best = records.best.get(numeral) else return others.best.get(numeral)
   best.merged(others.best.get(numeral) else Best {})
+}
+
+spec fn is_as_good(best: Best, other: Best) -> Bool {
+  (if other.time is some(time) { best.time is some(it) and it <= time })
+    and (if other.mark is some(mark) { best.mark is some(it) and it >= mark })
+    and every seal: Seal { best.seals.has(seal) or not other.seals.has(seal) }
+}
+
+spec fn comes_from(best: Best, first: Best, second: Best) -> Bool {
+  (best.time == first.time or best.time == second.time)
+    and (best.mark == first.mark or best.mark == second.mark)
+    and every seal in best.seals { first.seals.has(seal) or second.seals.has(seal) }
 }

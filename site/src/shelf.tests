@@ -263,7 +263,8 @@ test "what was stored before there were marks stays, and gains a mark only by be
   tab.store(:local, "records", records)
   tab.store_file("page/I", unmarked_file())
   tab.reload()
-  expect tab.texts(css(".folio"))[0] == "I dip the quill 19.0 s" and tab.count(css(".seal.won")) == 3
+  expect tab.texts(css(".folio"))[0] == "I dip the quill 19.0 s"
+    and tab.count(css(".seal.won")) == 3
   expect tab.name_of(css(".folios li:first-child .seal:not(.won)")) == "Fair, not won"
 
   see(tab, "dip the quill")
