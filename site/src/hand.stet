@@ -79,7 +79,6 @@ pub proof fn depends_only_on_the_page(course: Course, marks: [Mark], others: [Ma
     at => should_be_kink(course, marks, at),
     at => should_be_kink(course, others, at),
   )
-  proof filter_same(written, at => marks[at].is_smeared, at => others[at].is_smeared)
 }
 
 fn judge(marks: [Mark], exemplar: [Mark], steps: [Step]) -> Hand? {
