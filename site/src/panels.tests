@@ -64,6 +64,9 @@ fn finish_hairline_page(tab: BrowserTab) -> Text {
   player.write_page_at_angles(hairline_angle)
   expect mark_shown(tab) < 50 and tab.is_visible(under_fifty)
   expect tab.texts(css(".earned b")) == ["Spotless", "Thrifty"]
+
+  // They're left showing, and have to be hidden again at the next finish.
+  tab.click("Show the faults")
   player.figures()[0]
 }
 

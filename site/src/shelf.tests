@@ -138,6 +138,8 @@ test "two tabs keep each other's pages, and own words have one place" {
 fn see_all_seven(tab: BrowserTab) {
   for folio in folios + [longest_words] {
     see(tab, folio.title())
+    tab.click("Show the faults")
+    wait(100ms)
     tab.click("All pages")
   }
 }
