@@ -83,15 +83,16 @@ view WaxSeal(seal: Seal, is_won: Bool) {
 }
 
 pub view Results(page: Manuscript) {
-  // On a phone the sheet is above the panel, and the list or the focus may have scrolled it away.
-  task bring_sheet_into_view {
+  // On a phone, the list or the focus may have scrolled the sheet and its mark out of sight.
+  task scroll_to_top {
     restart on game.shows_faults
 
     await next_draw()
     window.scroll_to(0, 0)
+    Window.scroll("results", 0, 0)
   }
 
-  <section class="panel results">
+  <section id="results" class="panel results">
     <h1>"The page is written"</h1>
     if game.failed_to_keep {
       <div class="alert warning" role="alert">

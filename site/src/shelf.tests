@@ -288,3 +288,12 @@ test "what was stored before there were marks stays, and gains a mark only by be
   expect tab.texts(css(".folio"))[..2]
     == ["I dip the quill 19.0 s Hand {mark}", "II oh my hand 9.0 s"]
 }
+
+test "on a phone that's held sideways, a page opens with its mark in view" {
+  set_time_limit(120s)
+  tab = open_game()
+  tab.resize(844, 340)
+  shelve(tab, folios[..1])
+  see(tab, "dip the quill")
+  expect tab.is_focused("Next: oh my hand") and tab.bounding_box(css(".results h1")).y >= 0.0
+}
