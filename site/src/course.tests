@@ -1,5 +1,8 @@
+import crc { crc32 }
+import ./figures { seconds }
 import ./folios { folios, own_folio }
 import ./ink { Ink }
+import ./vector { Vector }
 import ./verse { verse_of }
 
 test "the trial passes every gate without a smear" {
@@ -48,4 +51,35 @@ test "the trial pen's place and its time agree" {
   expect (trial.time_at(0), trial.time_at(10)) == (0, 140)
   expect (trial.steps_by(0), trial.steps_by(139), trial.steps_by(140)) == (0, 9, 10)
   expect trial.steps_by(trial.total_time()) == trial.marks.size
+}
+
+// Positions are rounded, so that the last digit of a sine has no say.
+fn fingerprint(course: Course) -> u32 {
+  var text = ""
+  for step in course.guide.steps {
+    text.add("{spelled(step.from)} {spelled(step.to)} {step.line} {step.sweep};")
+  }
+
+  for accent in course.guide.accents {
+    text.add("{spelled(accent.from)} {spelled(accent.to)} {accent.after};")
+  }
+
+  for gate in course.gates { text.add("{gate.at} {gate.demand.name};") }
+  for leg in course.legs { text.add("{leg.from};") }
+  for time in course.trial.times { text.add("{time};") }
+  crc32(0, text)
+}
+
+fn spelled(point: Vector) -> Text { "{point.x.to_fixed(3)},{point.y.to_fixed(3)}" }
+
+test "the six pages keep the guides, gates, wells and times that their records were set on" {
+  courses = folios.map(folio => Course(folio))
+  expect courses.map(course => course.length()) == [3539, 3302, 3385, 3271, 5543, 5099]
+  expect courses.map(course => seconds(course.trial.total_time()))
+    == ["53.2 s", "44.6 s", "38.6 s", "35.8 s", "54.3 s", "47.8 s"]
+  expect (courses[0].gates.size, courses[0].legs.size) == (5, 14)
+
+  // These were taken before own words began plainly.
+  expect courses.map(fingerprint)
+    == [569_468_010, 233_204_298, 1_713_414_487, 3_953_885_302, 3_747_850_589, 3_419_526_306]
 }
