@@ -1,3 +1,5 @@
+import ./guide { Openings }
+
 test "a page is fitted to the tighter side of the canvas" {
   page = Bounds { left: -100.0, top: 0.0, right: 300.0, bottom: 100.0 }
   camera = Camera.fitting(page, Vector { x: 800.0, y: 600.0 })
@@ -7,7 +9,8 @@ test "a page is fitted to the tighter side of the canvas" {
 
 test "the nib always has room around it, on any screen" {
   // A line by itself is the tallest, since it has a flourish both above and below.
-  guide = if each(true, false) { Guide(["mmmmmmmmmmmm", "i", "fly"]) } else { Guide(["o i"]) }
+  lines: List<Text> = if each(true, false) { ["mmmmmmmmmmmm", "i", "fly"] } else { ["o i"] }
+  guide = Guide(lines, each(Openings.all))
   for (x, y) in [
     (320.0, 440.0), (390.0, 620.0), (800.0, 240.0), (1280.0, 660.0), (2560.0, 1300.0),
   ] {

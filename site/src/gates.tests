@@ -12,12 +12,12 @@ test "a gate admits only the width that it demands" {
 }
 
 test "thick gates keep off the upstrokes" {
-  guide = Guide(["before", "the nib", "runs dry"])
+  guide = Guide(["before", "the nib", "runs dry"], :flourished)
   expect place_gates(guide, 280, [:thick]).all(gate => guide.steps[gate.at].heading().y >= -0.2)
 }
 
 test "gates take turns, well apart, and never stand on a corner" {
-  guide = Guide(["minimum", "is a joy"])
+  guide = Guide(["minimum", "is a joy"], :flourished)
   gates = place_gates(guide, 300, [:thick, :thick, :thin])
   expect gates.size == guide.steps.size / 300
   expect gates[..4].map(gate => gate.demand) == [:thick, :thick, :thin, :thick]

@@ -21,12 +21,14 @@ pub data Accent { from: Vector, to: Vector, after: Size }
 
 pub data Guide { steps: List<Step>, lines: List<Line>, accents: List<Accent>, bounds: Bounds }
 
+// What comes before each line's first letter.
+pub type Openings = flourished | plain
+
 // Each line has to be words of the letters a to z.
-pub fn Guide.new(texts: [Text]) -> Guide {
+pub fn Guide.new(texts: [Text], openings: Openings) -> Guide {
   var layout = Layout {}
   for number, text in texts {
-    opening = if number == 0 { alphabet.crown } else { alphabet.swash }
-    layout.add_line(text, opening, closing_of(number, texts.size))
+    layout.add_line(text, opening_of(number, openings), closing_of(number, texts.size))
   }
 
   Guide {
@@ -35,6 +37,11 @@ pub fn Guide.new(texts: [Text]) -> Guide {
     lines: layout.lines,
     accents: layout.accents,
   }
+}
+
+fn opening_of(line: Int, openings: Openings) -> Glyph {
+  if openings == :plain { return alphabet.lead_in }
+  if line == 0 { alphabet.crown } else { alphabet.swash }
 }
 
 fn closing_of(line: Int, line_count: Int) -> Glyph {

@@ -107,7 +107,7 @@ test "there's no kink across a gap between words or lines" {
 test "the trial pen makes no kink at a gate, whichever way the guide runs there" {
   (first, second) = (each(Demand.thick, Demand.thin), each(Demand.thick, Demand.thin))
   gates = [Gate { at: 93, demand: first }, Gate { at: 195, demand: second }]
-  any_guide = Guide(["i"])
+  any_guide = Guide(["i"], :flourished)
   for heading in 0..180 {
     guide = Guide { ..any_guide, steps: ruled(260, heading: F64(heading)) }
     trial = Trial(guide, gates, 10)

@@ -98,5 +98,5 @@ fn Manuscript.fits_its_folio(self) -> Bool {
     @folio().lines
   }
 
-  @lines == lines and @marks.size == Guide(lines).steps.size
+  @lines == lines and @marks.size == Guide(lines, :flourished).steps.size
 }

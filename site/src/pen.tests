@@ -32,7 +32,7 @@ test "the nib is steered off the guide, but only so far" {
 }
 
 test "a loop taken in no time smears, and the skid throws the nib off the guide" {
-  steps = Guide(["l"]).steps
+  steps = Guide(["l"], :flourished).steps
   var pen = dipped()
   while pen.take_step(steps[pen.at()], none, Vector {}, 0) == :clean { pen.dip() }
   expect pen.ink.smears() == 1 and pen.drift == Vector {}
@@ -52,7 +52,7 @@ test "stepping back leaves the nib where it was at the well, with the same ink" 
 }
 
 test "stepping back out of a skid ends it, and the next try keeps to the guide" {
-  steps = Guide(["l"]).steps
+  steps = Guide(["l"], :flourished).steps
   var pen = dipped()
   while pen.take_step(steps[pen.at()], none, Vector {}, 0) == :clean { pen.dip() }
   expect pen.skid == 16
@@ -63,7 +63,7 @@ test "stepping back out of a skid ends it, and the next try keeps to the guide" 
 
 // Counts the places where a page's guide crosses itself.
 fn crossings(word: Str) -> Int {
-  steps = Guide([Text(word)]).steps
+  steps = Guide([Text(word)], :flourished).steps
   strokes = List.filled_by(steps.size, at => Pen().stroke_along(steps[at], at))
   strokes.count(late => strokes[..late.step].any(early => late.crosses(early)))
 }
@@ -90,7 +90,8 @@ fn scrawl(steps: [Step], edit chance: random.Rng) -> Ink {
 
 fn expect_skids_to_clear(seed: u32) {
   var chance = random.new(seed)
-  steps = Guide([List.filled_by(3, _ => u8(chance.below(26)) + 'a').utf8_lossy()]).steps
+  steps =
+    Guide([List.filled_by(3, _ => u8(chance.below(26)) + 'a').utf8_lossy()], :flourished).steps
   ink = scrawl(steps, edit chance)
   for at, smear in ink.marks {
     if not smear.is_smeared { continue }
@@ -122,7 +123,7 @@ test "a skid clears a line that the nib met at another angle than the guide does
 
 test "leaning into the wet loop of a d doesn't slip through it" {
   var pen = Pen()
-  for at, step in Guide(["d"]).steps[..800] {
+  for at, step in Guide(["d"], :flourished).steps[..800] {
     pen.dip()
 
     // The guide crosses itself at step 743.
@@ -135,7 +136,7 @@ test "leaning into the wet loop of a d doesn't slip through it" {
 test "no hand gets round a wet loop without a smear" (seed: u32) {
   set_time_limit(120s)
   var chance = random.new(seed)
-  steps = Guide(["{Char("bdefghjklyz"[chance.below(11)])}"]).steps
+  steps = Guide(["{Char("bdefghjklyz"[chance.below(11)])}"], :flourished).steps
 
   // This leaves out the loops of the two flourishes.
   expect scrawl(steps, edit chance).marks[500..steps.size - 300].any(mark => mark.is_smeared)

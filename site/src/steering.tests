@@ -1,4 +1,4 @@
-const page = Guide(["hole", "in"])
+const page = Guide(["hole", "in"], :flourished)
 
 test "the pull is toward the step under the pointer" {
   expect pull(page, 100, page.point_at(120)) == Pull { lead: 20, miss: Vector {} }
