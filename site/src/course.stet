@@ -43,7 +43,7 @@ pub fn Course.new(folio: Folio) -> Course {
     used_on(result.trial, leg) * (100 + folio.spare) <= least_dip * 100
   }
 
-  guide = Guide(folio.lines, :flourished)
+  guide = folio.guide()
   gates = place_gates(guide, folio.gate_spacing, folio.demands)
   trial = Trial(guide, gates, folio.pace)
   spent = trial.marks.map(mark => Spent.of(mark.ink) else panic("one step took over a drop"))

@@ -1,5 +1,6 @@
 // The pages that there are to write. Several are complaints that scribes left in their margins.
 import ./gates { Demand }
+import ./guide { Guide }
 import ./wells { Spare }
 
 // `pace` is how many milliseconds the trial pen takes over a step.
@@ -46,6 +47,11 @@ pub fn Folio.next(self) -> Folio? { folios.get(try folios.find(self) + 1) }
 // A page of someone's own words has no numeral, and no record is kept of it.
 pub fn own_folio(take lines: List<Text>) -> Folio { Folio { ..folios[2], numeral: "", lines } }
 pub fn Folio.is_own(self) -> Bool { @numeral.is_empty() }
+
+// Own words are meant to be read, and an opening flourish looks like a c.
+pub fn Folio.guide(self) -> Guide {
+  Guide(@lines, if @is_own() { :plain } else { :flourished })
+}
 
 expect folios.filter_map(it => it.next()?.numeral) == ["II", "III", "IV", "V", "VI"]
 expect own_folio(folios[2].lines).next() is none

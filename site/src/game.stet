@@ -33,6 +33,10 @@ pub live screen = match @admired {
   none => Screen.choosing
 }
 
+// The guide of the sheet that's showing. A kept page's may differ from the one that a race of the
+// same words has now.
+pub live guide = if @admired is some(page) { page.guide() } else { @course.guide }
+
 // The records from before there were marks are only read. A tab that still runs that game couldn't
 // read today's, and would save its own over them.
 live unmarked = storage.slot("records", Records {})

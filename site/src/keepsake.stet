@@ -24,13 +24,13 @@ pub action save_picture(marks: List<Mark>) {
 
 // The whole sheet, as it will look when all its ink is dry.
 fn painted_sheet(marks: [Mark]) -> HTMLCanvasElement {
-  sheet = sheet_of(game.course.guide)
+  sheet = sheet_of(game.guide)
   size = Vector { x: picture_width, y: picture_width * sheet.height() / sheet.width() }
   canvas = document.create_element("canvas")
   canvas.width = size.x
   canvas.height = size.y.floor()
   brush = canvas.get_context("2d") else panic("a new canvas has a 2D context")
   look_through(brush, Camera.fitting(sheet, size), 1.0)
-  paint_page(brush, game.course.guide, marks, Int.max_value(), sheet)
+  paint_page(brush, game.guide, marks, Int.max_value(), sheet)
   canvas
 }

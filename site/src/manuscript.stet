@@ -62,6 +62,13 @@ pub fn Manuscript.folio(self) -> Folio {
   folios.first_where(folio => folio.numeral == @numeral) else own_folio(@lines)
 }
 
+// The guide that it was written on. Own words may have been kept when they still opened with
+// flourishes, and then they have more strokes than today's guide has steps.
+pub fn Manuscript.guide(self) -> Guide {
+  guide = @folio().guide()
+  if @marks.size > guide.steps.size { Guide(@lines, :flourished) } else { guide }
+}
+
 // A checksum comes first, since a damaged stroke would read as some other stroke.
 pub fn Manuscript.packed(self) -> List<u8> {
   contents = bytes.encode(self)
@@ -98,5 +105,5 @@ fn Manuscript.fits_its_folio(self) -> Bool {
     @folio().lines
   }
 
-  @lines == lines and @marks.size == Guide(lines, :flourished).steps.size
+  @lines == lines and @marks.size == @guide().steps.size
 }

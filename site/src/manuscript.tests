@@ -86,3 +86,29 @@ test "a page that was kept before there were marks has its old score, and no mar
   page = read_manuscript(file, "I") else panic("it can be read")
   expect page.score == Score { time: 19_020, seals: [:swift, :spotless, :thrifty], hand: none }
 }
+
+// Own words as the game kept them when they opened with flourishes, as a numbered page's do.
+pub fn flourished_page(take lines: List<Text>) -> Manuscript {
+  Manuscript { ..written(Folio { ..folios[2], lines }), numeral: "" }
+}
+
+test "own words that were kept with flourishes are read with them, and raced without" {
+  lines: List<Text> = ["dip the", "quill"]
+  file = flourished_page(lines).packed()
+
+  // The checksum was taken from that game's own file.
+  expect (file.be32(0), file.size) == (3_306_099_508, 283_135)
+  page = read_manuscript(file, "") else panic("it can be read")
+  expect page.guide() == Guide(lines, :flourished) and page.trial_time == 40_386
+  expect Course(page.folio()).guide == Guide(lines, :plain)
+}
+
+test "a page that's written today is shown on the guide that it was raced on" {
+  folio = folios.get(each(0..7)) else own_folio(folios[0].lines)
+  expect written(folio).guide() == Course(folio).guide
+}
+
+test "a numbered page can't be read with plain openings" {
+  page = Manuscript { ..written(own_folio(folios[0].lines)), numeral: "I" }
+  expect read_manuscript(page.packed(), "I") is none
+}

@@ -50,13 +50,13 @@ test "words with a number are refused, whether they're typed or in a link" {
 
 test "a link opens its page, which can be written, saved and sent on, and leaves no record" {
   set_time_limit(5m)
-  tab = open_game("/?words=O-i")
+  tab = open_game("/?words=L-i")
   wait(2s)
-  var player = Player { tab, course: Course(own_folio(["o i"])) }
+  var player = Player { tab, course: Course(own_folio(["l i"])) }
 
-  // The first loop is taken without waiting.
+  // The first loop is taken before its hairline has dried.
   player.take_up_pen()
-  player.trace_to(330)
+  player.trace_to(169, pace: 100ms)
   wait(2s)
   player.write_to(player.course.length())
   expect player.figures()[2..] == ["1", "0"]
@@ -64,20 +64,20 @@ test "a link opens its page, which can be written, saved and sent on, and leaves
     and tab.is_visible(role(:img, "Thrifty, won"))
 
   tab.click("Copy a link for a friend")
-  expect tab.copied()?.ends_with("/?words=o-i") == true
+  expect tab.copied()?.ends_with("/?words=l-i") == true
   expect stored_records(tab) == [none, none]
 
   tab.click("Save the page")
   expect becomes_true(10s, () => tab.downloads().size == 1)
   picture = tab.downloads()[0]
-  expect picture.name == "o-i.png" and picture.body[1..4] == "PNG".bytes
+  expect picture.name == "l-i.png" and picture.body[1..4] == "PNG".bytes
   expect picture.body.be32(16) == 2400 and picture.body.size > 200_000
 
   // It's the player's own page. The trial pen kept to the guide, where the skid threw this one off.
   saved = Picture(picture.body, sheet_of(player.course.guide))
   expect saved.color_of(player.beside(100)) == fresh_dry_ink
-  expect saved.color_of(player.beside(328)).r > 160
-  expect saved.color_of(player.beside(328, distance: 28.0)).r < 110
+  expect saved.color_of(player.beside(167)).r > 160
+  expect saved.color_of(player.beside(167, distance: -28.0)).r < 110
 
   // The thickest part of the last flourish is still blue on the screen, and dry in the picture.
   ending = player.course.trial.marks[player.course.length() - 40..]
@@ -85,7 +85,7 @@ test "a link opens its page, which can be written, saved and sent on, and leaves
   expect color_on_sheet(tab, player.course, flourish).b > 140
   expect saved.color_of(flourish).b <= 50
 
-  expect tab.address() == "/?words=O-i"
+  expect tab.address() == "/?words=L-i"
   tab.click("All pages")
   expect tab.address() == "/"
 }

@@ -123,10 +123,12 @@ test "a twist costs the hand only once it's on the page" {
 
 test "the mark is back to what it was at the well after running dry, and the finish agrees" {
   set_time_limit(5m)
-  var player = begin(open_game(), own_folio(["i"]))
+  var player = begin(open_game(), own_folio(["ml"]))
   well = player.course.legs[1].from
   player.take_up_pen()
-  player.twist_to(25.0)
+
+  // This angle passes the gate in the m.
+  player.twist_to(17.0)
   player.trace_to(well)
   wait(500ms)
   at_well = player.mark_so_far()

@@ -62,7 +62,7 @@ test "a careful player finishes each folio without running dry" {
 }
 
 test "a well on the first step of a line is dipped at" {
-  course = Course(own_folio(["bot", "wonderfully"]))
+  course = Course(own_folio(["tot", "wonderfully"]))
   expect course.has_well(course.guide.lines[1].first)
   expect_careful_finish(course)
 }
@@ -117,9 +117,9 @@ test "a player who never waits smears the loops, and one who waits doesn't" {
 test "one wet crossing of a narrow loop is one smear, and spills half a drop" {
   (run, _) = play(Course(own_folio(["l"])), false)
 
-  // The other two loops are in the flourishes.
+  // The other loop is in the closing flourish.
   expect run.pen.ink.marks.filter(mark => mark.is_smeared).map(mark => Int(mark.spill))
-    == [1000, 1000, 1000]
+    == [1000, 1000]
 }
 
 test "all four seals can be won on each folio" {

@@ -71,7 +71,7 @@ fn wanted_camera(size: Vector) -> Camera {
     return Camera.following(game.course.guide, game.run.pen.at(), size)
   }
 
-  Camera.fitting(sheet_of(game.course.guide).grown(60.0), size)
+  Camera.fitting(sheet_of(game.guide).grown(60.0), size)
 }
 
 fn paint(brush: Brush, now: F64) {
@@ -82,7 +82,7 @@ fn paint(brush: Brush, now: F64) {
   if game.screen == :choosing {
     paint_demonstration(brush, game.course, game.demonstration_time.to_int_clamped(), in_view)
   } else if game.admired is some(page) {
-    paint_page(brush, game.course.guide, page.marks, game.admiring_time(), in_view)
+    paint_page(brush, game.guide, page.marks, game.admiring_time(), in_view)
     if game.shows_faults and page.score.hand is some(hand) {
       paint_faults(brush, page.marks, hand, 1.0 / @camera.scale)
     }
