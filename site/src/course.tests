@@ -53,6 +53,23 @@ test "the trial pen's place and its time agree" {
   expect trial.steps_by(trial.total_time()) == trial.marks.size
 }
 
+// The steps in each line, the gates, the wells and the time to beat.
+fn figures_for(typed: Str) -> (List<Int>, Int, Int, Text) {
+  course = Course(own_folio(verse_of(typed)))
+  steps = course.guide.lines.map(line => Int(line.end - line.first))
+  (steps, course.gates.size, course.legs.size, seconds(course.trial.total_time()))
+}
+
+test "the gates, wells and times of own words follow from their shorter guide" {
+  expect figures_for("hello") == ([1456], 3, 5, "15.1 s")
+  expect figures_for("happy birthday anna") == ([1543, 1785, 1260], 11, 14, "51.7 s")
+  expect figures_for("i") == ([638], 1, 2, "6.3 s")
+  expect figures_for("old hat") == ([1789], 4, 6, "18.1 s")
+
+  // These are page I's words, and are still own words.
+  expect figures_for("dip the quill") == ([1462, 1453], 7, 9, "32.1 s")
+}
+
 // Positions are rounded, so that the last digit of a sine has no say.
 fn fingerprint(course: Course) -> u32 {
   var text = ""

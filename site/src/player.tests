@@ -3,6 +3,7 @@ import test_tabs { BrowserTab, TestColor, css, open_tab, wait }
 import ./camera { Camera }
 import ./course { Course }
 import ./folios { folios }
+import ./guide { Guide }
 import ./paint/sheet { sheet_of }
 import ./stroke { turn_between }
 import ./vector { Vector }
@@ -47,7 +48,11 @@ fn canvas_size(tab: BrowserTab) -> Vector {
 
 // The color of a place on the page, while the whole sheet is showing.
 pub fn color_on_sheet(tab: BrowserTab, course: Course, point: Vector) -> TestColor {
-  pixel = Camera.fitting(sheet_of(course.guide).grown(60.0), canvas_size(tab)).to_screen(point)
+  color_on_guide(tab, course.guide, point)
+}
+
+pub fn color_on_guide(tab: BrowserTab, guide: Guide, point: Vector) -> TestColor {
+  pixel = Camera.fitting(sheet_of(guide).grown(60.0), canvas_size(tab)).to_screen(point)
   tab.color_at(css("canvas"), pixel.x, pixel.y)
 }
 

@@ -127,6 +127,11 @@ test "all four seals can be won on each folio" {
   expect score_of(course, play(course, true).0).seals == [:swift, :spotless, :thrifty, :fair]
 }
 
+test "all four seals can be won on own words" {
+  course = Course(own_folio(verse_of(each("happy birthday anna", "hello", "i"))))
+  expect score_of(course, play(course, true).0).seals == [:swift, :spotless, :thrifty, :fair]
+}
+
 test "Swift is for beating the trial pen, and not for a tie" {
   course = Course(folios[0])
   wins = [-1, 0, 1].map(behind => {
