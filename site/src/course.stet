@@ -31,6 +31,12 @@ pub fn Course.new(folio: Folio) -> Course {
   claim identical(result.folio, folio)
   claim every at, time in result.trial.times { time >= result.trial.time_at(at) + folio.pace }
 
+  // Own words are raced with plain openings, and a numbered page with flourishes.
+  claim identical(
+    result.guide,
+    Guide(folio.lines, if folio.numeral == "" { :plain } else { :flourished }),
+  )
+
   // The wells are spaced by this course's own trial, and by the ink that its marks really took.
   claim every leg in result.legs { used_on(result.trial, leg) <= allowance(folio.spare) }
   claim every leg in result.legs {

@@ -26,6 +26,11 @@ pub type Openings = flourished | plain
 
 // Each line has to be words of the letters a to z.
 pub fn Guide.new(texts: [Text], openings: Openings) -> Guide {
+  // In a plain guide, every word begins with the lead-in, even the first of a line.
+  claim before Layout.begin_word(opening: begun) {
+    openings == :flourished or identical(begun, alphabet.lead_in)
+  }
+
   var layout = Layout {}
   for number, text in texts {
     layout.add_line(text, opening_of(number, openings), closing_of(number, texts.size))
