@@ -1,6 +1,7 @@
 // What the player's hands are doing, with a mouse, a keyboard or fingers.
 import ./camera { Camera }
 import ./game
+import ./grip { Grip }
 import ./steering
 import ./vector { Vector }
 
@@ -23,7 +24,7 @@ table control_of(code: Str) -> Control? {
   else         => none
 }
 
-data Pointer { id: Int, pixel: Vector, is_finger: Bool }
+data Pointer { id: Int, grip: Grip, is_finger: Bool }
 
 // A control can be held by its key and by its button at once, and each lets go only for itself.
 pub type Holder = keyboard | button
@@ -63,19 +64,24 @@ fn is_extra(event: PointerEvent) -> Bool {
   @pointer is some(first) and first.is_finger and first.id != event.id
 }
 
-pub fn move_pointer(event: PointerEvent) {
-  if is_extra(event) { return }
-  @pointer = Pointer {
-    id: event.id,
-    pixel: Vector { x: event.x, y: event.y },
-    is_finger: event.touch,
+fn pixel_of(event: PointerEvent) -> Vector { Vector { x: event.x, y: event.y } }
+
+fn steer_with(event: PointerEvent, camera: Camera) {
+  @pointer = Pointer { id: event.id, grip: Grip(pixel_of(event), camera), is_finger: event.touch }
+}
+
+pub fn move_pointer(event: PointerEvent, camera: Camera) {
+  if edit @pointer is some(steering_one) and steering_one.id == event.id {
+    steering_one.grip.move_to(pixel_of(event), camera)
+  } else if not is_extra(event) {
+    steer_with(event, camera)
   }
 }
 
 pub fn press_pointer(event: PointerEvent, camera: Camera) {
   if game.screen != :racing or event.button != 0 or is_extra(event) { return }
-  move_pointer(event)
-  pressed = camera.to_page(Vector { x: event.x, y: event.y })
+  steer_with(event, camera)
+  pressed = camera.to_page(pixel_of(event))
   if pressed.distance_to(game.run.nib(game.course)) <= steering.reach { game.take_up_pen() }
 }
 
@@ -105,11 +111,21 @@ task let_go_between_races {
   @held.clear()
 }
 
+fn arrows() -> Vector { Vector { x: axis(:left, :right), y: axis(:up, :down) } }
+
 // Where on the page the player is steering to.
-pub fn aim(camera: Camera) -> Vector? {
-  arrows = Vector { x: axis(:left, :right), y: axis(:up, :down) }
-  if arrows == Vector {} { return camera.to_page((try @pointer).pixel) }
-  game.course.guide.point_at(game.run.pen.at()) + arrows.unit() * arrow_reach
+pub fn aim() -> Vector? {
+  if arrows() == Vector {} { return @pointer?.grip.place }
+  game.course.guide.point_at(game.run.pen.at()) + arrows().unit() * arrow_reach
+}
+
+// The next frame's camera, which would go from `camera` to `eased` with no pointer on the page.
+pub fn slide_page(camera: Camera, eased: Camera) -> Camera {
+  if edit @pointer is some(steering_one) {
+    return steering_one.grip.slide_page(camera, eased, game.course, game.run)
+  }
+
+  eased
 }
 
 // How many degrees the nib turns in this many milliseconds. A notch of the wheel is spread over

@@ -26,7 +26,7 @@ fn animate(canvas: HTMLCanvasElement) {
     time = min(now - last_frame, 100.0)
     last_frame = now
     play(time)
-    @camera = @camera.eased(wanted_camera(fit_pixels(canvas)), time)
+    @camera = controls.slide_page(@camera, @camera.eased(wanted_camera(fit_pixels(canvas)), time))
     still = still_at(now, canvas)
     if still is none or still != painted { paint(brush, now) }
     painted = still
@@ -58,7 +58,7 @@ fn play(time: F64) {
   for edit flash in @flashes { flash.age += time }
   @flashes.retain(flash => flash.age < flash_time)
   written = game.run.pen.at()
-  for happening in game.advance(time, controls.aim(@camera), controls.take_twist(time)) {
+  for happening in game.advance(time, controls.aim(), controls.take_twist(time)) {
     @flashes.push(Flash { event: happening, place: game.run.nib(game.course) })
     sound.announce(happening)
   }
@@ -115,7 +115,7 @@ pub view Stage() {
     aria-label="A page that reads: {game.course.folio.title()}"
     on.mount={await animate(element)}
     on.pointerdown={controls.press_pointer(event, @camera)}
-    on.pointermove={controls.move_pointer(event)}
+    on.pointermove={controls.move_pointer(event, @camera)}
     on.pointerleave={controls.lose_pointer(event)}
     on.pointercancel={controls.lose_pointer(event)}
     on.wheel={controls.turn_wheel(event)}
