@@ -34,6 +34,14 @@ pub fn Camera.eased(self, target: Camera, time: F64) -> Camera {
   Camera { center: @center.toward(target.center, share), scale, size: target.size }
 }
 
+// The camera, moved just far enough to have these bounds in view.
+pub fn Camera.showing(self, bounds: Bounds) -> Camera {
+  half = @size / 2.0 / @scale
+  x = min(max(@center.x, bounds.right - half.x), bounds.left + half.x)
+  y = min(max(@center.y, bounds.bottom - half.y), bounds.top + half.y)
+  Camera { ..self, center: Vector { x, y } }
+}
+
 pub fn Camera.to_page(self, pixel: Vector) -> Vector { @center + (pixel - @size / 2.0) / @scale }
 pub fn Camera.to_screen(self, point: Vector) -> Vector { (point - @center) * @scale + @size / 2.0 }
 pub fn Camera.in_view(self) -> Bounds { Bounds.around([@to_page(Vector {}), @to_page(@size)]) }

@@ -122,7 +122,11 @@ pub fn aim() -> Vector? {
 // The next frame's camera, which would go from `camera` to `eased` with no pointer on the page.
 pub fn slide_page(camera: Camera, eased: Camera) -> Camera {
   if edit @pointer is some(steering_one) {
-    return steering_one.grip.slide_page(camera, eased, game.course, game.run)
+    if arrows() == Vector {} {
+      return steering_one.grip.slide_page(camera, eased, game.course, game.run)
+    }
+
+    steering_one.grip.let_slide(eased)
   }
 
   eased

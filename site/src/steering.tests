@@ -20,3 +20,12 @@ test "straying from the guide is slower" {
   expect Pull { lead: 10, miss: Vector { x: reach } }.speed()
     .is_near(true_pull.speed() / 4.0, 0.0001)
 }
+
+test "a pointer that's right by the nib pulls it just two steps at a time" {
+  for at in 0..page.lines[0].end - 20 {
+    for degrees in 0..360 by 45 {
+      aim = page.point_at(at) + Vector.at_angle(F64(degrees)) * 8.9
+      expect pull(page, at, aim) is some(found) and found.lead <= 2
+    }
+  }
+}
