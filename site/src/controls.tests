@@ -1,6 +1,6 @@
 import test_tabs { css, wait }
 import ./course { Course }
-import ./folios { folios }
+import ./folios { Folio, folios, own_folio }
 import ./lookout { advise, wet_crossing }
 import ./records { score_of }
 import ./run { Run }
@@ -139,14 +139,12 @@ fn best_twist(course: Course, run: Run) -> F64 {
   if turn.abs() < 4.0 { 0.0 } else { turn / turn.abs() }
 }
 
-// The keys change only 20 times a second.
-test "each page can win Fair with the arrow keys, A and D alone" {
-  set_time_limit(120s)
-  course = Course(folios[each(0..6)])
+// The keys change only 20 times a second, and are let go when wet ink is within `wariness` steps.
+fn race_with_keys(course: Course, wariness: Int) -> Run {
   var run = Run()
   while run.phase != :finished and run.now < 300_000 {
     run.take_up_pen()
-    waits = wet_crossing(course, run) is some(crossing) and crossing.at < run.pen.at() + 24
+    waits = wet_crossing(course, run) is some(crossing) and crossing.at < run.pen.at() + wariness
     arrows = if waits { none } else { best_arrows(course, run) }
     twist = best_twist(course, run)
     for _ in 0..3 {
@@ -155,5 +153,21 @@ test "each page can win Fair with the arrow keys, A and D alone" {
     }
   }
 
-  expect run.phase == :finished and score_of(course, run).seals.has(:fair)
+  expect run.phase == :finished
+  run
+}
+
+test "each page can win Fair with the arrow keys, A and D alone" {
+  set_time_limit(120s)
+  course = Course(folios[each(0..6)])
+  expect score_of(course, race_with_keys(course, 24)).seals.has(:fair)
+}
+
+fn smears_with_keys(folio: Folio) -> Int {
+  race_with_keys(Course(folio), each(24, 60)).pen.ink.smears()
+}
+
+test "going back up the stem of a p with the arrow keys doesn't smear" {
+  set_time_limit(120s)
+  expect smears_with_keys(each(folios[0], own_folio(["happy"]), own_folio(["p"]))) == 0
 }
