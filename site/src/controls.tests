@@ -171,3 +171,9 @@ test "going back up the stem of a p with the arrow keys doesn't smear" {
   set_time_limit(120s)
   expect smears_with_keys(each(folios[0], own_folio(["happy"]), own_folio(["p"]))) == 0
 }
+
+test "a player who heeds the warnings smears no page and no letter with the arrow keys" {
+  set_time_limit(5m)
+  letters = List.filled_by(26, letter => own_folio(["{Char(u8(letter) + 'a')}"]))
+  expect smears_with_keys(each(folios + letters)) == 0
+}

@@ -74,3 +74,13 @@ test "marks are taken back, with their smears, only as far as the last dip" {
   expect not ink.take_back()
   expect ledger(ink) == (240, 19_760, 10) and ink.smears() == 0
 }
+
+test "a wet stem may be cut at 25° but not at 35°, and a wet loop not even at 10°" {
+  (sweep, degrees, outcome) =
+    each((1, 25.0, Outcome.clean), (1, 35.0, Outcome.smeared), (0, 10.0, Outcome.smeared))
+  var ink = dipped()
+  _ = ink.write(across(0.0), 0)
+  (middle, half) = (Vector { x: 5.0 }, Vector.at_angle(degrees) * 2.0)
+  cut = Stroke { step: 100, sweep, from: middle + half, to: middle - half, angle: 0.0 }
+  expect ink.write(cut, 100) == outcome
+}

@@ -30,7 +30,7 @@ fn model_turns_back(steps: [Step], at: Int) -> Bool {
 
 fn model_crosses(steps: [Step], late: Stroke, early: Stroke) -> Bool {
   if late.step - early.step < 16 or model_distance(late.from, early.from) > 20.0 { return false }
-  if (bearing(late) - bearing(early)).sin().abs() < 0.33 {
+  if (bearing(late) - bearing(early)).sin().abs() < 30.0.to_radians().sin() {
     for at in early.step + 1..=late.step {
       if model_turns_back(steps, at) { return false }
     }

@@ -31,10 +31,19 @@ test "strokes cross only where they cut across each other" {
   expect not line(0.0, 0.0, 10.0, 0.0).crosses(bar)
 }
 
-test "a shallow cut is a crossing unless the guide has doubled back, and a steep one always is" {
-  bar = Stroke { ..line(0.0, 0.0, 10.0, 0.0), step: 100, sweep: each(0, 1) }
-  expect line(0.0, -1.0, 10.0, 1.0).crosses(bar) == (bar.sweep == 0)
-  expect line(0.0, -2.0, 10.0, 2.0).crosses(bar)
+test "a cut is a crossing at any angle, but only from 30° where the guide has doubled back" {
+  (sweep, bearing) = (each(0, 1), each(0.0, 70.0, 215.0))
+  along = Vector.at_angle(bearing) * 5.0
+  bar = Stroke { step: 100, sweep, from: -along, to: along, angle: 0.0 }
+  for degrees in 1..90 {
+    // Just on the limit, rounding decides.
+    if degrees == 30 { continue }
+    for turn in [degrees, -degrees, 180 + degrees, 180 - degrees] {
+      across = Vector.at_angle(bearing + F64(turn)) * 5.0
+      cut = Stroke { step: 0, from: -across, to: across, angle: 0.0 }
+      expect cut.crosses(bar) == (sweep == 0 or degrees > 30)
+    }
+  }
 }
 
 test "a stroke through a joint crosses just one of its two sides" {
