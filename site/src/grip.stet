@@ -6,8 +6,11 @@ import ./course { Course }
 import ./run { Run }
 import ./vector { Vector }
 
-// A pointer drags its `trail` on a string of this many pixels. One that only trembles leaves the
-// string slack, and doesn't travel.
+// A move of under this many pixels is a tremble.
+const least_move = 1.5
+
+// A pointer drags its `trail` on a string of this many pixels. One that trembles from side to side
+// leaves the string slack, and doesn't travel.
 const string_length = 2.0
 
 // For each pixel that the pointer travels, the page may slide by one, and this much of its sliding
@@ -29,7 +32,7 @@ pub fn Grip.new(pixel: Vector, camera: Camera) -> Grip {
 // once, so that the nib doesn't leap.
 pub fn Grip.move_to(edit self, pixel: Vector, camera: Camera) {
   travel = pixel.distance_to(@trail) - string_length
-  if travel <= 0.0 { return }
+  if travel <= 0.0 or pixel.distance_to(@pixel) < least_move { return }
   carried = @place + (pixel - @pixel) / camera.scale
   slid = camera.to_page(pixel) - carried
   @place = carried + slid.at_most(made_up_per_pixel * travel / camera.scale)

@@ -116,15 +116,20 @@ test "wherever a pointer stops, on any screen, the nib stops too and stays in vi
 }
 
 test "a tremble near the tip of a stem doesn't take the nib round it" {
+  set_time_limit(120s)
   var chance = random.new(1)
-  course = Course(folios[0])
-  sweep = each(1..=8)
-  tip = course.guide.steps.find_where(step => step.sweep == sweep) else panic("it has stems")
-  for stop in tip - 8..tip {
-    var desk = desk_at(course, stop - 40, canvases[2])
-    desk.lead_to(stop, 100.0)
-    desk.keep_still(1, edit chance)
-    expect desk.run.pen.at() <= stop + 3
+  (course, canvas, frame_rate) =
+    (Course(folios[0]), each(canvases[0], canvases[2]), each(10.0, 60.0))
+  steps = course.guide.steps
+  for tip in 1..course.guide.lines[0].end {
+    if steps[tip].sweep == steps[tip - 1].sweep { continue }
+    on_the_way = desk_at(course, tip - 50, canvas, frame_rate: frame_rate)
+    for stop in tip - 8..tip {
+      var desk = copy on_the_way
+      desk.lead_to(stop, 160.0)
+      desk.keep_still(1, edit chance)
+      expect desk.run.pen.at() <= stop + 3
+    }
   }
 }
 

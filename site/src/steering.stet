@@ -10,10 +10,9 @@ const lookahead = 80
 // Where the guide passes one place twice, this makes the earlier pass seem the nearer.
 const reluctance = 0.2 * step_length
 
-// A pointer that's this close to the nib pulls it only a little way at a time, so that a tremble
-// can't take it round the tip of a stem and back.
-const close_by = 3.0 * step_length
-const close_lookahead = 2
+// A pointer that's within this many steps' length of the nib pulls it no more steps than that
+// distance, so that a tremble can't take it round the tip of a stem and back.
+const close_by = 3
 
 // A pointer that's within this many steps of a line's end counts as having reached it.
 const last_stretch = 10
@@ -24,7 +23,8 @@ pub data Pull { lead: Int, miss: Vector }
 pub fn pull(guide: Guide, at: Int, aim: Vector) -> Pull? {
   steps_left = guide.line_at(at).end - at
   var best = Pull { lead: 0, miss: aim - guide.point_at(at) }
-  furthest = if best.miss.length() <= close_by { close_lookahead } else { lookahead }
+  steps_away = (best.miss.length() / step_length).round().to_int_clamped()
+  furthest = if steps_away <= close_by { steps_away } else { lookahead }
   for lead in 1..=min(furthest, steps_left) {
     further = Pull { lead, miss: aim - guide.steps[at + lead - 1].to }
     if further.strain() < best.strain() { best = further }

@@ -21,11 +21,12 @@ test "straying from the guide is slower" {
     .is_near(true_pull.speed() / 4.0, 0.0001)
 }
 
-test "a pointer that's right by the nib pulls it just two steps at a time" {
+test "a pointer that's right by the nib pulls it no further than it is away" {
+  steps_away = each(1, 2, 3)
   for at in 0..page.lines[0].end - 20 {
     for degrees in 0..360 by 45 {
-      aim = page.point_at(at) + Vector.at_angle(F64(degrees)) * 8.9
-      expect pull(page, at, aim) is some(found) and found.lead <= 2
+      aim = page.point_at(at) + Vector.at_angle(F64(degrees)) * (F64(steps_away) * 3.0 + 1.4)
+      expect pull(page, at, aim) is some(found) and found.lead <= steps_away
     }
   }
 }
