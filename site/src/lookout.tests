@@ -55,15 +55,15 @@ test "a pointer that has left the nib behind is called back" {
 }
 
 test "a nib that skids into a shut gate is told how to open it" {
-  course = Course(folios[0])
-  gate = course.gates[1]
+  course = Course(folios[3])
+  gate = course.gates[4]
   var run = Run()
   while run.pen.at() < gate.at {
     expect run.now < 100_000
     run.take_up_pen()
     at = run.pen.at()
     run.twist(course.trial.marks[at].stroke.angle - run.pen.angle)
-    stray = if run.now / 400 % 8 == 0 { Vector {} } else { Vector { x: 60.0, y: 30.0 } }
+    stray = if run.now / 400 % 8 == 0 { Vector {} } else { Vector.at_angle(-45.0) * 67.0 }
     _ = run.advance(course, course.guide.point_at(at + 12 + run.now / 40 % 20) + stray, 4.0)
   }
 

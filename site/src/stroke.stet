@@ -4,9 +4,9 @@ import ./vector { Vector }
 pub const nib_width = 24.0
 pub const hairline = 2.0
 
-// Where the guide has doubled back, strokes that meet at less than about 19° run along each other,
+// Where the guide has doubled back, strokes that meet at less than about 30° run along each other,
 // as the two halves of an i do. A loop is a crossing at any angle.
-const least_crossing_sine = 0.33
+const least_crossing_sine = 0.5
 
 // Strokes that are fewer steps apart than this make a corner, even if it has a tiny loop in it.
 const least_crossing_gap = 16
