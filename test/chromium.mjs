@@ -78,6 +78,11 @@ class Player {
     return this.evaluate(`[...document.querySelectorAll("${selector}")].map(it => it.textContent)`);
   }
 
+  async middle_of(label) {
+    const box = await this.evaluate(`document.querySelector("[aria-label='${label}']").getBoundingClientRect().toJSON()`);
+    return { x: box.x + box.width / 2, y: box.y + box.height / 2 };
+  }
+
   // Each of these pointers can go down, move and go up.
   mouse(pointerType = "mouse") {
     let buttons = 0, pixel;
