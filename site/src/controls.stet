@@ -1,7 +1,7 @@
 // What the player's hands are doing, with a mouse, a keyboard or fingers.
 import ./camera { Camera }
 import ./game
-import ./grip { Grip }
+import ./pointers { Pointers, pixel_of }
 import ./steering
 import ./vector { Vector }
 
@@ -24,13 +24,11 @@ table control_of(code: Str) -> Control? {
   else         => none
 }
 
-data Pointer { id: Int, grip: Grip, is_finger: Bool }
-
 // A control can be held by its key and by its button at once, and each lets go only for itself.
 pub type Holder = keyboard | button
 
 var held = Set<(Control, Holder)>()
-var pointer: Pointer? = none
+var pointers = Pointers()
 
 // How far the wheel has asked the nib to turn, and it hasn't yet.
 var wheel_turn = 0.0
@@ -50,7 +48,7 @@ pub fn press_key(event: KeyEvent) {
   if event.repeat { return }
   hold(control, :keyboard)
   if control is :left | :right | :up | :down {
-    @pointer = none
+    @pointers.give_way()
     game.take_up_pen()
   }
 }
@@ -59,35 +57,15 @@ pub fn release_key(event: KeyEvent) {
   if control_of(event.code) is some(control) { release(control, :keyboard) }
 }
 
-// The first finger on the page steers, and any others are ignored.
-fn is_extra(event: PointerEvent) -> Bool {
-  @pointer is some(first) and first.is_finger and first.id != event.id
-}
-
-fn pixel_of(event: PointerEvent) -> Vector { Vector { x: event.x, y: event.y } }
-
-fn steer_with(event: PointerEvent, camera: Camera) {
-  @pointer = Pointer { id: event.id, grip: Grip(pixel_of(event), camera), is_finger: event.touch }
-}
-
-pub fn move_pointer(event: PointerEvent, camera: Camera) {
-  if edit @pointer is some(steering_one) and steering_one.id == event.id {
-    steering_one.grip.move_to(pixel_of(event), camera)
-  } else if not is_extra(event) {
-    steer_with(event, camera)
-  }
-}
-
 pub fn press_pointer(event: PointerEvent, camera: Camera) {
-  if game.screen != :racing or event.button != 0 or is_extra(event) { return }
-  steer_with(event, camera)
+  if not @pointers.press(event, camera) or game.screen != :racing { return }
   pressed = camera.to_page(pixel_of(event))
   if pressed.distance_to(game.run.nib(game.course)) <= steering.reach { game.take_up_pen() }
 }
 
-pub fn lose_pointer(event: PointerEvent) {
-  if @pointer?.id == event.id { @pointer = none }
-}
+pub fn move_pointer(event: PointerEvent, camera: Camera) { @pointers.move(event, camera) }
+pub fn lift_pointer(event: PointerEvent) { @pointers.lift(event) }
+pub fn lose_pointer(event: PointerEvent) { @pointers.lose(event) }
 
 pub fn turn_wheel(event: PointerEvent) {
   if game.screen != :racing or event.ctrl { return }
@@ -115,20 +93,14 @@ fn arrows() -> Vector { Vector { x: axis(:left, :right), y: axis(:up, :down) } }
 
 // Where on the page the player is steering to.
 pub fn aim() -> Vector? {
-  if arrows() == Vector {} { return @pointer?.grip.place }
+  if arrows() == Vector {} { return @pointers.place() }
   game.course.guide.point_at(game.run.pen.at()) + arrows().unit() * arrow_reach
 }
 
 // The next frame's camera, which would go from `camera` to `eased` with no pointer on the page.
 pub fn slide_page(camera: Camera, eased: Camera) -> Camera {
-  if edit @pointer is some(steering_one) {
-    if arrows() == Vector {} {
-      return steering_one.grip.slide_page(camera, eased, game.course, game.run)
-    }
-
-    steering_one.grip.let_slide(eased)
-  }
-
+  if arrows() == Vector {} { return @pointers.slide_page(camera, eased, game.course, game.run) }
+  @pointers.let_slide(eased)
   eased
 }
 

@@ -116,6 +116,7 @@ pub view Stage() {
     on.mount={await animate(element)}
     on.pointerdown={controls.press_pointer(event, @camera)}
     on.pointermove={controls.move_pointer(event, @camera)}
+    on.pointerup={controls.lift_pointer(event)}
     on.pointerleave={controls.lose_pointer(event)}
     on.pointercancel={controls.lose_pointer(event)}
     on.wheel={controls.turn_wheel(event)}
