@@ -67,3 +67,13 @@ test "a stylus, a hand and a finger may come and go in any order" {
     expect_stylus_first(List.filled_by(6, turn => deeds[order / 6.pow(turn) % 6]))
   }
 }
+
+test "a stylus that slides on to the sheet comes before a touch, and one that hovers doesn't" {
+  pressure = each(0.0, 0.5)
+  (palm, stylus) = (event_of(:palm, 1), PointerEvent { ..event_of(:stylus, 2), pressure })
+  var pointers = Pointers()
+  expect pointers.press(palm, Camera {})
+  pointers.move(stylus, Camera {})
+  pointers.move(palm, Camera {})
+  expect pointers.place() == pixel_of(if pressure > 0.0 { stylus } else { palm })
+}
