@@ -1,6 +1,7 @@
 // What the player's hands are doing, with a mouse, a keyboard or fingers.
 import ./camera { Camera }
 import ./game
+import ./holds { Control, Holds }
 import ./pointers { Pointers, pixel_of }
 import ./steering
 import ./vector { Vector }
@@ -11,31 +12,14 @@ const degrees_per_wheel_pixel = 0.12
 // The arrow keys point this far ahead of the nib.
 const arrow_reach = 38.0
 
-pub type Control = left | right | up | down | anticlockwise | clockwise
-
-// Keys go by their place on the keyboard, so that twisting is under the left hand in any layout.
-table control_of(code: Str) -> Control? {
-  "ArrowLeft"  => :left
-  "ArrowRight" => :right
-  "ArrowUp"    => :up
-  "ArrowDown"  => :down
-  "KeyA"       => :anticlockwise
-  "KeyD"       => :clockwise
-  else         => none
-}
-
-// A control can be held by its key and by its button at once, and each lets go only for itself.
-pub type Holder = keyboard | button
-
-var held = Set<(Control, Holder)>()
+var held = Holds()
 var pointers = Pointers()
 
 // How far the wheel has asked the nib to turn, and it hasn't yet.
 var wheel_turn = 0.0
 
-pub fn hold(control: Control, holder: Holder) { @held.add((control, holder)) }
-pub fn release(control: Control, holder: Holder) { @held.swap_remove((control, holder)) }
-fn is_held(control: Control) -> Bool { Holder.all.any(holder => @held.has((control, holder))) }
+pub fn press_button(control: Control, event: PointerEvent) { @held.press_button(control, event) }
+pub fn release_button(control: Control, event: PointerEvent) { @held.release_button(control, event) }
 
 pub fn nudge(control: Control) {
   @wheel_turn += if control == :clockwise { -15.0 } else { 15.0 }
@@ -43,19 +27,16 @@ pub fn nudge(control: Control) {
 
 pub fn press_key(event: KeyEvent) {
   if game.screen != :racing or event.ctrl or event.meta or event.alt { return }
-  control = control_of(event.code) else return
+  control = @held.press_key(event) else return
   event.prevent_default()
   if event.repeat { return }
-  hold(control, :keyboard)
   if control is :left | :right | :up | :down {
     @pointers.give_way()
     game.take_up_pen()
   }
 }
 
-pub fn release_key(event: KeyEvent) {
-  if control_of(event.code) is some(control) { release(control, :keyboard) }
-}
+pub fn release_key(event: KeyEvent) { @held.release_key(event) }
 
 pub fn press_pointer(event: PointerEvent, camera: Camera) {
   if not @pointers.press(event, camera) or game.screen != :racing { return }
@@ -77,7 +58,7 @@ pub fn turn_wheel(event: PointerEvent) {
 task rest_when_away {
   loop {
     await Window.wait_for(["blur"])
-    @held.clear()
+    @held = Holds()
     game.pause()
   }
 }
@@ -86,7 +67,7 @@ task rest_when_away {
 task let_go_between_races {
   restart on game.screen
 
-  @held.clear()
+  @held = Holds()
 }
 
 fn arrows() -> Vector { Vector { x: axis(:left, :right), y: axis(:up, :down) } }
@@ -113,5 +94,5 @@ pub fn take_twist(time: F64) -> F64 {
 }
 
 fn axis(less: Control, more: Control) -> F64 {
-  (if is_held(more) { 1.0 } else { 0.0 }) - (if is_held(less) { 1.0 } else { 0.0 })
+  (if @held.has(more) { 1.0 } else { 0.0 }) - (if @held.has(less) { 1.0 } else { 0.0 })
 }

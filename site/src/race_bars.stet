@@ -1,9 +1,10 @@
 // The bars above and below the page during a race.
 import icons { Icon }
-import ./controls { Control }
+import ./controls
 import ./figures { Ledger, lead_over, ledger_of, seconds, tenths }
 import ./game
 import ./hand { hand_of }
+import ./holds { Control }
 import ./ink { drops_per_nib }
 import ./lookout { Advice }
 
@@ -73,10 +74,10 @@ pub view BottomBar() {
 view TwistButton(control: Control, children: view()) {
   <button
     aria-label="Twist {control.name}"
-    on.pointerdown={controls.hold(control, :button)}
-    on.pointerup={controls.release(control, :button)}
-    on.pointerleave={controls.release(control, :button)}
-    on.pointercancel={controls.release(control, :button)}
+    on.pointerdown={controls.press_button(control, event)}
+    on.pointerup={controls.release_button(control, event)}
+    on.pointerleave={controls.release_button(control, event)}
+    on.pointercancel={controls.release_button(control, event)}
     on.contextmenu={event.prevent_default()}
     on.click={if event.click_count == 0 { controls.nudge(control) }}
   >
