@@ -19,7 +19,7 @@ var pointers = Pointers()
 var wheel_turn = 0.0
 
 pub fn press_button(control: Control, event: PointerEvent) { @held.press_button(control, event) }
-pub fn release_button(control: Control, event: PointerEvent) { @held.release_button(control, event) }
+pub fn release_button(event: PointerEvent) { @held.release_button(event) }
 
 pub fn nudge(control: Control) {
   @wheel_turn += if control == :clockwise { -15.0 } else { 15.0 }

@@ -20,11 +20,7 @@ type Twist = anticlockwise | clockwise
 type Finger = thumb | index
 
 // A key may type one thing as it goes down and another as it comes up, as it does if Shift changes.
-type Deed =
-  | key_down(Place, Letter)
-  | key_up(Place, Letter)
-  | touch(Finger, Twist)
-  | leave(Finger, Twist)
+type Deed = key_down(Place, Letter) | key_up(Place, Letter) | touch(Finger, Twist) | leave(Finger)
 
 fn twist_of(place: Place, letter: Letter) -> Twist? {
   if letter.typed.lower_ascii() == "a" { return :anticlockwise }
@@ -59,9 +55,9 @@ test "on any keyboard, the nib twists just while a key or button for that is hel
         fingers[finger] = twist
       }
       // It leaves the button that it's holding, or one that it only passed over.
-      :leave(finger, passed) => {
-        twist = fingers.swap_remove(finger) else passed
-        holds.release_button(control_for(twist), PointerEvent { id: Int(finger) })
+      :leave(finger) => {
+        holds.release_button(PointerEvent { id: Int(finger) })
+        fingers.swap_remove(finger)
       }
     }
 

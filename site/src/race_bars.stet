@@ -75,9 +75,9 @@ view TwistButton(control: Control, children: view()) {
   <button
     aria-label="Twist {control.name}"
     on.pointerdown={controls.press_button(control, event)}
-    on.pointerup={controls.release_button(control, event)}
-    on.pointerleave={controls.release_button(control, event)}
-    on.pointercancel={controls.release_button(control, event)}
+    on.pointerup={controls.release_button(event)}
+    on.pointerleave={controls.release_button(event)}
+    on.pointercancel={controls.release_button(event)}
     on.contextmenu={event.prevent_default()}
     on.click={if event.click_count == 0 { controls.nudge(control) }}
   >
