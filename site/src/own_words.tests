@@ -48,6 +48,32 @@ test "words with a number are refused, whether they're typed or in a link" {
   expect tab.is_visible("Take up the pen")
 }
 
+test "boxed and circled letters are written, a boxed ten is refused, and pictures part words" {
+  set_time_limit(120s)
+  tab = open_game()
+  tab.click("Your own words")
+  for (words, note) in [
+    ("🅐nna", "It will read: anna"),
+    ("🅰️nna", "It will read: anna"),
+    ("l🅾️ve", "It will read: love"),
+    ("🔟 years", "The scribe writes no numbers. Spell them out."),
+    ("💯 anna", "It will read: anna"),
+    ("🆗 anna", "It will read: anna"),
+    ("🇬🇧 anna", "It will read: anna"),
+    ("anna ❤️", "It will read: anna"),
+    ("anna™", "It will read: annatm"),
+    ("🅰🅰🅰🅰🅰🅰🅰🅰🅰🅰🅰🅰🅰", "A word can have up to 12 letters."),
+  ] {
+    tab.type("What shall the page say?", words)
+    expect tab.texts(css("dialog p")) == [note]
+  }
+
+  tab.visit("/?words=🅷🅴🅻🅻🅾-anna")
+  expect tab.is_visible(role(:img, "A page that reads: hello anna"))
+  tab.visit("/?words=🔟-years")
+  expect tab.is_visible("The words in that link can't be written.")
+}
+
 test "a link opens its page, which can be written, saved and sent on, and leaves no record" {
   set_time_limit(5m)
   tab = open_game("/?words=L-i")
