@@ -158,3 +158,43 @@ test "punctuation parts two words, unless it's an apostrophe or the dot in col·
     expect verse_of("a{mark}b") == [if is_inside_word { "ab" } else { "a b" }]
   }
 }
+
+// These are from Unicode's chart, and don't go by its categories. The last are halves of flags.
+const enclosed_alphabets: List<Text> = [
+  "ⒶⒷⒸⒹⒺⒻⒼⒽⒾⒿⓀⓁⓂⓃⓄⓅⓆⓇⓈⓉⓊⓋⓌⓍⓎⓏ",
+  "ⓐⓑⓒⓓⓔⓕⓖⓗⓘⓙⓚⓛⓜⓝⓞⓟⓠⓡⓢⓣⓤⓥⓦⓧⓨⓩ",
+  "🄰🄱🄲🄳🄴🄵🄶🄷🄸🄹🄺🄻🄼🄽🄾🄿🅀🅁🅂🅃🅄🅅🅆🅇🅈🅉",
+  "🅐🅑🅒🅓🅔🅕🅖🅗🅘🅙🅚🅛🅜🅝🅞🅟🅠🅡🅢🅣🅤🅥🅦🅧🅨🅩",
+  "🅰🅱🅲🅳🅴🅵🅶🅷🅸🅹🅺🅻🅼🅽🅾🅿🆀🆁🆂🆃🆄🆅🆆🆇🆈🆉",
+  "🇦🇧🇨🇩🇪🇫🇬🇭🇮🇯🇰🇱🇲🇳🇴🇵🇶🇷🇸🇹🇺🇻🇼🇽🇾🇿",
+]
+
+fn enclosed_letters() -> Map<Char, Char> {
+  var letters = Map.of([('🄫', 'c'), ('🄬', 'r'), ('🆊', 'p'), ('🆥', 'd')], pair => pair)
+  for alphabet in enclosed_alphabets {
+    var letter: u8 = 'a'
+    for enclosed in alphabet.chars {
+      letters[enclosed] = Char(letter)
+      letter += 1
+    }
+  }
+
+  letters
+}
+
+test "every letter in a circle or a box is written, anywhere in a word, and as an emoji too" {
+  for enclosed, letter in enclosed_letters() {
+    expect verse_of("{enclosed}x{enclosed}\u{fe0f}x{enclosed}") == ["{letter}x{letter}x{letter}"]
+  }
+}
+
+test "every other symbol that isn't spelled in letters or numbers parts two words, as a flag does" {
+  letters = enclosed_letters()
+  for symbol in characters_where(it => unicode.category(it).label == "So") {
+    if letters.has(symbol) or symbol == '🔟' or unicode.nfkd("{symbol}") != "{symbol}" { continue }
+    expect verse_of("a{symbol}b") == ["a b"]
+  }
+
+  expect verse_of("a🇬🇧b🇫🇷🇮🇹c🇩🇪🇩") == ["a b c d"]
+  expect verse_of("a🔟b") fails Problem.number
+}
