@@ -55,15 +55,25 @@ fn plain_letters(typed: Str) -> Text {
   claim if succeeds { is_plain(result) }
   claim if succeeds { not has_digit(typed) }
 
-  var letters = ""
+  var letters = "", half_flag = ""
   for char in typed.chars {
     invariant has_digit(typed) == has_digit(_rest)
 
     if unicode.category(char) is :decimal_number | :other_number { fail Problem.number }
-    letters.add(plain_form(char))
+
+    // One of these shows as a letter in a box, and two make a flag.
+    if char is not '🇦'..='🇿' {
+      letters.add(replace(edit half_flag, ""))
+      letters.add(plain_form(char))
+    } else if half_flag.is_empty() {
+      half_flag = plain_form(char)
+    } else {
+      half_flag = ""
+      letters.push(' ')
+    }
   }
 
-  letters
+  letters + half_flag
 }
 
 // Letters lose their case and their accents. Spaces, punctuation and symbols part words, except for
@@ -75,7 +85,7 @@ fn plain_form(typed: Char) -> Text {
   // Some keyboards give ´ for an apostrophe, and it would come apart as a space and an accent.
   if typed == '´' { return "" }
   var letters = ""
-  for char in unicode.fold_full(unicode.nfkd("{typed}")).chars {
+  for char in unicode.fold_full(unicode.nfkd(unboxed(typed))).chars {
     match char {
       'a'..='z' => letters.push_char(char)
       '\'' | '‘' | '’' | '`' | '·' => {}
@@ -91,6 +101,21 @@ fn plain_form(typed: Char) -> Text {
   }
 
   letters
+}
+
+// Unicode takes the box or the circle off Ⓐ and 🄰, but calls these symbols.
+fn unboxed(char: Char) -> Text {
+  for first in ['🅐', '🅰', '🇦'] {
+    place = Int(char) - Int(first)
+    if 0 <= place < 26 { return "{Char(u8(place) + 'a')}" }
+  }
+
+  match char {
+    '🆊' => "p"
+    '🆥' => "d"
+    '🔟' => "10"
+    else => "{char}"
+  }
 }
 
 // These aren't a plain letter with an accent, as far as Unicode is concerned.
