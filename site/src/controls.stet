@@ -1,4 +1,4 @@
-// What the player's hands are doing, with a mouse, a keyboard or fingers.
+// What the player's hands are doing, with a mouse, a keyboard, a stylus or fingers.
 import ./camera { Camera }
 import ./game
 import ./holds { Control, Holds }
