@@ -80,7 +80,10 @@ pub fn aim() -> Vector? {
 
 // The next frame's camera, which would go from `camera` to `eased` with no pointer on the page.
 pub fn slide_page(camera: Camera, eased: Camera) -> Camera {
-  if arrows() == Vector {} { return @pointers.slide_page(camera, eased, game.course, game.run) }
+  if arrows() == Vector {} {
+    return @pointers.slide_page(camera, eased, game.course, game.run)
+  }
+
   @pointers.let_slide(eased)
   eased
 }
