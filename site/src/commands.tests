@@ -64,6 +64,15 @@ test "starting over wipes the page, and leaving it half written records nothing"
   expect player.tab.texts(css(".folios li"))[0] == "I dip the quill"
 }
 
+test "Backspace on the list does nothing" {
+  set_time_limit(120s)
+  tab = open_game()
+  list = tab.screen()
+  tab.press("backspace")
+  wait(200ms)
+  expect tab.screen() == list and tab.is_visible("Take up the pen")
+}
+
 test "muting is remembered" {
   set_time_limit(120s)
   tab = start_first_folio().tab

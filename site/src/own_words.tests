@@ -25,6 +25,21 @@ test "the form says what's wrong with the words, or how they'll be set" {
   expect tab.count(role(:dialog)) == 0
 }
 
+test "the form refuses too many words, and forgets them when it's canceled" {
+  set_time_limit(120s)
+  tab = open_game()
+  (field, note) = ("What shall the page say?", css("dialog p"))
+  tab.click("Your own words")
+  expect tab.texts(note) == ["Type a few words, in the letters a to z."]
+  tab.type(field, "calligrapher calligrapher calligrapher a")
+  expect tab.texts(note) == ["That won't fit on 3 lines of 12 letters."]
+  expect tab.is_disabled("Rule the page")
+  tab.click("Cancel")
+  expect tab.count(role(:dialog)) == 0 and tab.is_visible("Take up the pen")
+  tab.click("Your own words")
+  expect tab.value(field) == ""
+}
+
 test "words with a number are refused, whether they're typed or in a link" {
   set_time_limit(120s)
   tab = open_game()
@@ -60,6 +75,9 @@ test "boxed and circled letters are written, a boxed ten is refused, and picture
     ("💯 anna", "It will read: anna"),
     ("🆗 anna", "It will read: anna"),
     ("🇬🇧 anna", "It will read: anna"),
+    ("🇦 🇳 🇳 🇦", "It will read: a n n a"),
+    ("🇦🇳🇳🇦", "Type a few words, in the letters a to z."),
+    ("1️⃣ anna", "The scribe writes no numbers. Spell them out."),
     ("anna ❤️", "It will read: anna"),
     ("anna™", "It will read: annatm"),
     ("🅰🅰🅰🅰🅰🅰🅰🅰🅰🅰🅰🅰🅰", "A word can have up to 12 letters."),

@@ -47,6 +47,16 @@ test "the list shows what's been won, and the pen is taken up at the first unwri
   expect tab.is_visible(role(:img, "A page that reads: oh my hand"))
 }
 
+test "with a record on every page, the pen is taken up at the last" {
+  set_time_limit(120s)
+  tab = open_game()
+  bests = folios.map(folio => "\"{folio.numeral}\":" + `{"time":9000,"seals":[]}`)
+  tab.store(:local, "marked-records", `{"best":{` + bests.join(",") + `}}`)
+  tab.click("Take up the pen")
+  expect tab.is_visible("Start over")
+  expect tab.is_visible(role(:img, "A page that reads: before the nib runs dry"))
+}
+
 test "records that can't be read don't stop the game" {
   set_time_limit(120s)
   tab = open_game()

@@ -259,6 +259,16 @@ test "the pen and the clock wait at the start of each line" {
   expect (run.phase, run.pen.at(), run.elapsed) == (:lifted, course.guide.lines[1].first, time)
 }
 
+test "the nib stops where the pointer does near a line's end, and only the end itself ends it" {
+  course = Course(folios[0])
+  end = course.guide.lines[0].end
+  short = each(5, 1, 0)
+  var run = Run()
+  write_to(edit run, course, end - 30, at => trial_angle(course, at))
+  events = run.advance(course, course.guide.steps[end - short - 1].to, 3000.0)
+  expect run.pen.at() == end - short and events.has(:ended_line) == (short == 0)
+}
+
 test "a skid takes a second and a third, whatever the hand does" {
   course = Course(folios[0])
   var run = play_until(course, :smeared)
