@@ -2,7 +2,7 @@ import random
 import ./course { Course }
 import ./folios { folios, own_folio }
 import ./lookout { wet_crossing }
-import ./run { trial_angle, write_to }
+import ./scribe { written_to }
 
 // The canvases of a small phone, a phone, one that's held sideways, a tablet and a laptop.
 const canvases: List<Vector> = [
@@ -18,9 +18,7 @@ data Desk { course: Course, run: Run, camera: Camera, grip: Grip, pixel: Vector,
 
 // The pointer takes up a nib that has written up to a step, and whose ink has dried.
 fn desk_at(course: Course, at: Int, canvas: Vector, frame_rate: F64 = 60.0) -> Desk {
-  var run = Run()
-  write_to(edit run, course, at, step => trial_angle(course, step))
-  _ = run.advance(course, none, 4000.0)
+  var run = written_to(course, at)
   run.take_up_pen()
   camera = Camera.following(course.guide, at, canvas)
   pixel = camera.to_screen(course.guide.point_at(at))

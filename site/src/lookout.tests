@@ -1,11 +1,11 @@
 import ./folios { folios }
-import ./run { trial_angle, write_to }
+import ./scribe { roving_lead, trial_angle, written_to }
 
 // Leads the nib up to a step, with a pause of `delay` milliseconds after each tick.
 fn lead_to(edit run: Run, course: Course, end: Int, delay: F64 = 0.0) {
   run.take_up_pen()
   while run.pen.at() < end and run.phase == :writing {
-    _ = run.advance(course, course.guide.point_at(run.pen.at() + 12 + run.now / 40 % 20), 4.0)
+    _ = run.advance(course, course.guide.point_at(run.pen.at() + roving_lead(run)), 4.0)
     _ = run.advance(course, none, delay)
   }
 }
@@ -62,9 +62,9 @@ test "a nib that skids into a shut gate is told how to open it" {
     expect run.now < 100_000
     run.take_up_pen()
     at = run.pen.at()
-    run.twist(course.trial.marks[at].stroke.angle - run.pen.angle)
+    run.twist(trial_angle(course, at) - run.pen.angle)
     stray = if run.now / 400 % 8 == 0 { Vector {} } else { Vector.at_angle(-45.0) * 67.0 }
-    _ = run.advance(course, course.guide.point_at(at + 12 + run.now / 40 % 20) + stray, 4.0)
+    _ = run.advance(course, course.guide.point_at(at + roving_lead(run)) + stray, 4.0)
   }
 
   run.twist(90.0)
@@ -83,14 +83,6 @@ test "a nib that's more than 20° off the pale edge is told so, but only while i
     expect advise(course, run, none) == (if is_off { :lay_nib } else { :follow })
     expect advise(course, run, course.guide.point_at(500)) == :come_back
   }
-}
-
-// Writes up to a step at the trial pen's angles, and lets the ink dry.
-fn written_to(course: Course, end: Int) -> Run {
-  var run = Run()
-  write_to(edit run, course, end, at => trial_angle(course, at))
-  _ = run.advance(course, none, 4000.0)
-  run
 }
 
 test "the pale edge isn't mentioned from 60 steps before a gate until it's passed" {

@@ -1,5 +1,5 @@
 import ./records { Seal }
-import ./run { hairline_angle, play, write_to }
+import ./scribe { hairline_angle, play, write_to }
 
 // A page as a player writes it who waits for wet ink, or as one who doesn't.
 pub fn written(folio: Folio, is_careful: Bool = true) -> Manuscript {
@@ -62,7 +62,7 @@ UnmarkedPage is Bytes
 pub fn unmarked_file() -> List<u8> {
   course = Course(folios[0])
   var run = Run()
-  write_to(edit run, course, course.length(), at => hairline_angle(course, at))
+  write_to(edit run, course, course.length(), hairline_angle)
   contents = bytes.encode(UnmarkedPage {
     numeral: "I",
     lines: ["dip the", "quill"],

@@ -7,7 +7,7 @@ import ./manuscript { flourished_page }
 import ./paint/sheet { sheet_of }
 import ./picture { Picture }
 import ./player { Player, color_on_guide, fresh_dry_ink, open_game, verdict }
-import ./run { trial_angle }
+import ./scribe { trial_angle }
 import ./shelf { begin, saved_picture, see }
 import ./vector { Vector }
 

@@ -1,6 +1,6 @@
 import test_tabs { BrowserTab, css, role }
 import ./player { color_on_sheet, mark_shown, open_game, start_first_folio, verdict }
-import ./run { hairline_angle, trial_angle }
+import ./scribe { hairline_angle, trial_angle }
 import ./shelf { begin, see }
 
 with test_tabs

@@ -2,7 +2,7 @@ import test_tabs { becomes_true, css, wait }
 import ./course { Course }
 import ./folios { folios, own_folio }
 import ./player { Player, open_game, start_first_folio, verdict }
-import ./run { trial_angle }
+import ./scribe { trial_angle }
 import ./shelf { begin }
 
 with test_tabs

@@ -7,6 +7,7 @@ import ./guide { Step }
 import ./hand { hand_of }
 import ./ink { Mark }
 import ./run { Event, Run }
+import ./scribe { hairline_angle, roving_lead }
 import ./stroke { Stroke }
 import ./vector { Vector }
 
@@ -137,10 +138,8 @@ fn Race.finish_thinly(edit self) {
   deadline = @clock + 120_000.0
   while @run.phase != :finished and @clock < deadline {
     @run.take_up_pen()
-    at = @run.pen.at()
-    across = if @course.gate_on(at)?.demand == :thick { 90.0 } else { 0.0 }
-    @run.twist(@course.guide.steps[at].heading().angle() + across - @run.pen.angle)
-    @tick(@ahead(12 + @run.now / 40 % 20))
+    @run.twist(hairline_angle(@course, @run.pen.at()) - @run.pen.angle)
+    @tick(@ahead(roving_lead(@run)))
   }
 }
 

@@ -1,6 +1,6 @@
 import ./folios { folios }
 import ./hand { hand_with }
-import ./run { hairline_angle, trial_angle, write_to }
+import ./scribe { hairline_angle, trial_angle, write_to }
 
 fn scored(time: Int, mark: Int, seals: List<Seal>) -> Score {
   Score { time, seals, hand: hand_with(mark * 10) }
@@ -16,8 +16,8 @@ test "a slower run keeps the record, and still adds its seals and its mark" {
 // Page I, at the trial pen's angles up to a step and then in hairline.
 fn fair_until(course: Course, end: Int) -> Score {
   var run = Run()
-  write_to(edit run, course, end, at => trial_angle(course, at))
-  write_to(edit run, course, course.length(), at => hairline_angle(course, at))
+  write_to(edit run, course, end, trial_angle)
+  write_to(edit run, course, course.length(), hairline_angle)
   score_of(course, run)
 }
 

@@ -2,60 +2,8 @@ import random
 import ./folios { folios, own_folio }
 import ./hand { hand_of }
 import ./records { score_of }
-import ./stroke { turn_between }
+import ./scribe { hold_at, just_ahead, play, trial_angle, write_to, write_until }
 import ./verse { verse_of }
-
-// Points a little way on from the nib. Where the guide doubles back, that's more steps ahead.
-fn just_ahead(run: Run, course: Course) -> Vector {
-  at = run.pen.at()
-  ahead = course.guide.steps[at..course.guide.line_at(at).end]
-  far_enough = ahead.first_where(step => step.to.distance_to(ahead[0].from) > 40.0)
-  far_enough?.to else ahead[ahead.size - 1].to
-}
-
-fn hold_at(edit run: Run, angle: F64) { run.twist(turn_between(run.pen.angle, angle)) }
-
-// Plays with the trial pen's angles, for up to five minutes.
-pub fn play(course: Course, minds_wet_ink: Bool) -> (Run, List<Event>) {
-  var run = Run(), events = List<Event>()
-  while run.phase != :finished and run.now < 300_000 {
-    run.take_up_pen()
-    at = run.pen.at()
-    hold_at(edit run, course.trial.marks[at].stroke.angle)
-    next = run.pen.stroke_along(course.guide.steps[at], at)
-    waits = minds_wet_ink and run.pen.ink.wet_until(next, run.now) is not none
-    events.append(run.advance(course, if waits { none } else { just_ahead(run, course) }, 4.0))
-  }
-
-  (run, events)
-}
-
-// Writes up to a step, or until the nib runs dry, with the nib at an angle for each step.
-pub fn write_to(
-  edit run: Run,
-  course: Course,
-  end: Int,
-  angle_at: fn(Int) -> F64,
-  minds_wet_ink: Bool = true,
-) {
-  while run.pen.at() < end and run.phase is not :dry(_) {
-    expect run.now < 300_000
-    run.take_up_pen()
-    at = run.pen.at()
-    hold_at(edit run, angle_at(at))
-    next = run.pen.stroke_along(course.guide.steps[at], at)
-    waits = minds_wet_ink and run.pen.ink.wet_until(next, run.now) is not none
-    _ = run.advance(course, if waits { none } else { just_ahead(run, course) }, 4.0)
-  }
-}
-
-pub fn trial_angle(course: Course, at: Int) -> F64 { course.trial.marks[at].stroke.angle }
-
-// Along the guide, except at a thick gate.
-pub fn hairline_angle(course: Course, at: Int) -> F64 {
-  across = if course.gate_on(at)?.demand == :thick { 90.0 } else { 0.0 }
-  course.guide.steps[at].heading().angle() + across
-}
 
 test "a careful player finishes each folio without running dry" {
   expect_careful_finish(Course(folios[each(0..6)]))
@@ -207,20 +155,20 @@ test "running dry takes a kink and a smear back with the ink" {
   (course, leg) = each((Course(folios[5]), 0), (Course(folios[1]), 1))
   well = course.legs[leg].from
   var run = Run()
-  write_to(edit run, course, well, at => trial_angle(course, at))
+  write_to(edit run, course, well, trial_angle)
   at_well = hand_of(course, run.pen.ink.marks)
   expect at_well?.mark() == (if leg == 0 { none } else { some(100) })
 
   broadside = course.guide.steps.map(step => step.heading().angle() + 90.0)
-  write_to(edit run, course, well + 5, at => trial_angle(course, at) + 45.0 * F64(at - well))
-  write_to(edit run, course, 320, at => trial_angle(course, at), minds_wet_ink: false)
-  write_to(edit run, course, course.length(), at => broadside[at])
+  write_to(edit run, course, well + 5, (_, at) => trial_angle(course, at) + 45.0 * F64(at - well))
+  write_to(edit run, course, 320, trial_angle, minds_wet_ink: false)
+  write_to(edit run, course, course.length(), (_, at) => broadside[at])
   spoiled = hand_of(course, run.pen.ink.marks) else panic("there are strokes")
   expect not spoiled.kinks.is_empty() and not spoiled.smears.is_empty()
   _ = run.advance(course, none, 5000.0)
   expect run.phase == :sent_back and hand_of(course, run.pen.ink.marks) == at_well
 
-  write_to(edit run, course, course.length(), at => trial_angle(course, at))
+  write_to(edit run, course, course.length(), trial_angle)
   expect score_of(course, run).hand?.parts() == "100% true, 0 kinks, 0 smears"
 }
 
@@ -240,20 +188,17 @@ test "ink dries while the pen is lifted, but nothing happens in a pause" {
   expect run == paused
 }
 
-// Writes at the trial pen's angles, without minding wet ink, until something happens.
-fn play_until(course: Course, event: Event) -> Run {
+// Writes without minding wet ink until something happens, within a minute and at the first try.
+fn hurried_until(course: Course, event: Event) -> Run {
   var run = Run()
-  run.take_up_pen()
-  loop {
-    expect run.now < 60_000
-    hold_at(edit run, course.trial.marks[run.pen.at()].stroke.angle)
-    if run.advance(course, just_ahead(run, course), 4.0).has(event) { return run }
-  }
+  _ = write_until(edit run, course, trial_angle, false, (_, events) => events.has(event))
+  expect run.now <= 60_000 and run.times_dry == 0
+  run
 }
 
 test "the pen and the clock wait at the start of each line" {
   course = Course(folios[0])
-  var run = play_until(course, :ended_line)
+  var run = hurried_until(course, :ended_line)
   time = run.elapsed
   _ = run.advance(course, just_ahead(run, course), 1000.0)
   expect (run.phase, run.pen.at(), run.elapsed) == (:lifted, course.guide.lines[1].first, time)
@@ -264,14 +209,14 @@ test "the nib stops where the pointer does near a line's end, and only the end i
   end = course.guide.lines[0].end
   short = each(5, 1, 0)
   var run = Run()
-  write_to(edit run, course, end - 30, at => trial_angle(course, at))
+  write_to(edit run, course, end - 30, trial_angle)
   events = run.advance(course, course.guide.steps[end - short - 1].to, 3000.0)
   expect run.pen.at() == end - short and events.has(:ended_line) == (short == 0)
 }
 
 test "a skid takes a second and a third, whatever the hand does" {
   course = Course(folios[0])
-  var run = play_until(course, :smeared)
+  var run = hurried_until(course, :smeared)
   aim: Vector? = if each(false, true) { course.guide.point_at(run.pen.at() + 30) } else { none }
   _ = run.advance(course, aim, 1240.0)
   expect run.pen.skid > 0

@@ -2,7 +2,7 @@ import test_tabs { BrowserTab, becomes_true, css, in_row, open_blank_tab, role, 
 import ./course { Course }
 import ./folios { Folio, own_folio }
 import ./manuscript { unmarked_file, written }
-import ./run { trial_angle }
+import ./scribe { trial_angle }
 import ./player { Player, color_on_sheet, fresh_dry_ink, mark_shown, open_game, stored_records }
 
 with test_tabs

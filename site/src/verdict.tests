@@ -3,7 +3,8 @@ import ./course { Course }
 import ./folios { folios }
 import ./manuscript { Manuscript }
 import ./player { color_on_sheet, open_game, verdict }
-import ./run { Run, hairline_angle, trial_angle, write_to }
+import ./run { Run }
+import ./scribe { hairline_angle, trial_angle, write_to }
 import ./shelf { saved_picture, see }
 import ./vector { Vector }
 
@@ -15,10 +16,10 @@ const thin_to = 3090
 // The first loop is taken without waiting, and the nib is snapped along a late stroke and back.
 fn faulty_page(course: Course) -> Manuscript {
   var run = Run()
-  write_to(edit run, course, 330, at => trial_angle(course, at), minds_wet_ink: false)
-  write_to(edit run, course, thin_from, at => trial_angle(course, at))
-  write_to(edit run, course, thin_to, at => hairline_angle(course, at))
-  write_to(edit run, course, course.length(), at => trial_angle(course, at))
+  write_to(edit run, course, 330, trial_angle, minds_wet_ink: false)
+  write_to(edit run, course, thin_from, trial_angle)
+  write_to(edit run, course, thin_to, hairline_angle)
+  write_to(edit run, course, course.length(), trial_angle)
   Manuscript(course, run)
 }
 
