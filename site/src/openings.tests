@@ -6,9 +6,10 @@ import ./guide { Guide }
 import ./manuscript { flourished_page }
 import ./paint/sheet { sheet_of }
 import ./picture { Picture }
-import ./player { Player, color_on_guide, fresh_dry_ink, open_game, verdict }
+import ./player {
+  Player, begin, color_on_guide, fresh_dry_ink, open_game, saved_picture, see, verdict,
+}
 import ./scribe { trial_angle }
-import ./shelf { begin, saved_picture, see }
 import ./vector { Vector }
 
 with test_tabs
@@ -68,8 +69,7 @@ test "hello begins at its h, and has no ink above its letters on the sheet or in
 test "a link's three lines are raced plainly, with their gold in its place" {
   set_time_limit(15m)
   tab = open_game("/?words=happy-birthday-anna")
-  wait(2s)
-  var player = Player { tab, course: Course(own_folio(["happy", "birthday", "anna"])) }
+  var player = Player(tab, own_folio(["happy", "birthday", "anna"]))
   player.write_page_at_angles(trial_angle)
   expect player.figures()[1..] == ["51.7 s", "0", "0"]
 
@@ -156,8 +156,7 @@ test "own words that were kept with flourishes keep them, and are written again 
     }
   }
 
-  wait(2s)
-  var player = Player { tab, course: Course(own_folio(lines)) }
+  var player = Player(tab, own_folio(lines))
   expect_start(edit player)
   expect tab.stored_file("page/")?.body == page.packed()
 }

@@ -1,5 +1,4 @@
 import test_tabs { becomes_true, css, role, wait }
-import ./course { Course }
 import ./paint/sheet { sheet_of }
 import ./picture { Picture }
 import ./player { Player, color_on_sheet, fresh_dry_ink, open_game, stored_records }
@@ -95,14 +94,13 @@ test "boxed and circled letters are written, a boxed ten is refused, and picture
 test "a link opens its page, which can be written, saved and sent on, and leaves no record" {
   set_time_limit(5m)
   tab = open_game("/?words=L-i")
-  wait(2s)
-  var player = Player { tab, course: Course(own_folio(["l i"])) }
+  var player = Player(tab, own_folio(["l i"]))
 
   // The first loop is taken before its hairline has dried.
   player.take_up_pen()
   player.trace_to(169, pace: 100ms)
   wait(2s)
-  player.write_to(player.course.length())
+  player.write_as_advised(player.course.length())
   expect player.figures()[2..] == ["1", "0"]
   expect tab.is_visible(role(:img, "Spotless, not won"))
     and tab.is_visible(role(:img, "Thrifty, won"))

@@ -1,7 +1,6 @@
 import test_tabs { BrowserTab, css, role }
-import ./player { color_on_sheet, mark_shown, open_game, start_first_folio, verdict }
+import ./player { begin, color_on_sheet, mark_shown, open_game, see, start_first_folio, verdict }
 import ./scribe { hairline_angle, trial_angle }
-import ./shelf { begin, see }
 
 with test_tabs
 
@@ -12,7 +11,7 @@ test "a finished page is scored, remembered and followed by the next" {
 
   // Meanwhile another tab finishes a page, and this one hasn't yet heard.
   tab.store(:local, "marked-records", `{"best":{"III":{"time":9000,"seals":[]}}}`, is_heard: false)
-  player.write_page()
+  player.write_page_as_advised()
   [time, trial, smears, ran_dry] = player.figures() else panic("there are four figures")
   expect (smears, ran_dry) == ("0", "0")
   expect trial == "{(F64(course.trial.total_time() / 100) / 10.0).to_fixed(1)} s"

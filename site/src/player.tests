@@ -1,8 +1,8 @@
-// Plays the game in a tab, for the page tests.
-import test_tabs { BrowserTab, TestColor, css, open_tab, wait }
+// Plays the game in a tab, for the page tests. scribe.tests plays a run with no browser.
+import test_tabs { BrowserTab, TestColor, becomes_true, css, in_row, open_tab, role, wait }
 import ./camera { Camera }
 import ./course { Course }
-import ./folios { folios }
+import ./folios { Folio, folios }
 import ./guide { Guide }
 import ./paint/sheet { sheet_of }
 import ./stroke { turn_between }
@@ -12,7 +12,18 @@ pub const fresh_dry_ink = TestColor { r: 30, g: 22, b: 30, a: 255 }
 
 // `at` is the step that the pointer has been taken to, and `angle` is where the wheel has left the
 // nib.
-pub data Player { tab: BrowserTab, course: Course, at: Int = 0, angle: F64 = 40.0 }
+pub type Player {
+  pub readonly tab: BrowserTab,
+  pub readonly course: Course,
+  pub at: Int = 0,
+  angle: F64 = 40.0,
+}
+
+// Joins a race that has just begun in this tab, once the page has glided into place.
+pub fn Player.new(tab: BrowserTab, folio: Folio) -> Player {
+  wait(2s)
+  Player { tab, course: Course(folio) }
+}
 
 // In a window as wide and low as this a whole line fits, so the page keeps still.
 pub fn open_game(address: Str = "/") -> BrowserTab {
@@ -25,8 +36,35 @@ pub fn open_game(address: Str = "/") -> BrowserTab {
 pub fn start_first_folio() -> Player {
   tab = open_game()
   tab.click("Take up the pen")
-  wait(2s)
-  Player { tab, course: Course(folios[0]) }
+  Player(tab, folios[0])
+}
+
+// Begins a race from the list.
+pub fn begin(tab: BrowserTab, folio: Folio) -> Player {
+  if folio.is_own() {
+    tab.click("Your own words")
+    tab.type("What shall the page say?", folio.title())
+    tab.click("Rule the page")
+  } else {
+    tab.click(css(".folio", showing: folio.title()))
+  }
+
+  Player(tab, folio)
+}
+
+// Opens a kept page from the list.
+pub fn see(tab: BrowserTab, title: Str) {
+  tab.click(in_row(title, "See your page"))
+  expect tab.is_visible("The page is written")
+  expect tab.is_visible(role(:img, "A page that reads: {title}"))
+}
+
+// Saves the finished page that's showing, and returns its PNG.
+pub fn saved_picture(tab: BrowserTab) -> List<u8> {
+  earlier = tab.downloads().size
+  tab.click("Save the page")
+  expect becomes_true(10s, () => tab.downloads().size > earlier)
+  tab.downloads()[earlier].body
 }
 
 // The records from before there were marks, and those since.
@@ -112,9 +150,18 @@ pub fn Player.ink_sum(self) -> Text { @tab.texts(css(".ink-sum")).join("") }
 pub fn Player.figures(self) -> List<Text> { @tab.texts(css(".figures dd")) }
 pub fn Player.mark_so_far(self) -> Text { @figures()[3] }
 
-// Writes up to a step on the same line, doing as the page advises. The nib is put back to its
-// first angle after each gate.
-pub fn Player.write_to(edit self, end: Int) {
+// There are two ways to write. Choose this one if the mark and the seals don't have to be exact. It
+// goes by what the page advises, as a newcomer would, and twists with the keys only at a shut gate.
+pub fn Player.write_page_as_advised(edit self) {
+  for line in copy @course.guide.lines {
+    @take_up_pen()
+    @write_as_advised(line.end)
+    wait(1s)
+  }
+}
+
+// Writes up to a step on the same line. The nib is put back to its first angle after each gate.
+pub fn Player.write_as_advised(edit self, end: Int) {
   while @at < end {
     stop = min(@at + 32, end)
     @trace_to(stop, pace: 100ms)
@@ -137,15 +184,17 @@ fn Player.twist_through_gate(self) {
   @hold_key("a", 100ms * turns)
 }
 
-pub fn Player.write_page(edit self) {
+// Choose this way if the strokes' widths or the mark matter. It turns the wheel to an angle for
+// each step, such as scribe.tests' `trial_angle` for a fair hand.
+pub fn Player.write_page_at_angles(edit self, angle_at: fn(Course, Int) -> F64) {
   for line in copy @course.guide.lines {
     @take_up_pen()
-    @write_to(line.end)
-    wait(1s)
+    @write_at_angles(line.end, angle_at)
+    wait(1500ms)
   }
 }
 
-// Writes up to a step on the same line, turning the wheel as it goes, and waiting for wet ink.
+// Writes up to a step on the same line, and waits for wet ink.
 pub fn Player.write_at_angles(edit self, end: Int, angle_at: fn(Course, Int) -> F64) {
   while @at < end {
     is_at_gate = @course.gate_on(@at) is not none
@@ -156,12 +205,4 @@ pub fn Player.write_at_angles(edit self, end: Int, angle_at: fn(Course, Int) -> 
   }
 
   wait(500ms)
-}
-
-pub fn Player.write_page_at_angles(edit self, angle_at: fn(Course, Int) -> F64) {
-  for line in copy @course.guide.lines {
-    @take_up_pen()
-    @write_at_angles(line.end, angle_at)
-    wait(1500ms)
-  }
 }

@@ -1,9 +1,7 @@
 import test_tabs { becomes_true, css, wait }
-import ./course { Course }
 import ./folios { folios, own_folio }
-import ./player { Player, open_game, start_first_folio, verdict }
+import ./player { Player, begin, open_game, start_first_folio, verdict }
 import ./scribe { trial_angle }
-import ./shelf { begin }
 
 with test_tabs
 
@@ -84,10 +82,7 @@ test "a shut gate holds the nib until a twist button has been held long enough" 
 
 test "a nib that runs dry gets its ink back at the well, but not its time" {
   set_time_limit(120s)
-  tab = open_game()
-  tab.click(css(".folios button", showing: "before the nib"))
-  wait(2s)
-  var player = Player { tab, course: Course(folios[5]) }
+  var player = begin(open_game(), folios[5])
   player.hold_key("a", 300ms)
   player.take_up_pen()
   player.trace_to(272)

@@ -3,7 +3,10 @@ import ./course { Course }
 import ./folios { Folio, own_folio }
 import ./manuscript { unmarked_file, written }
 import ./scribe { trial_angle }
-import ./player { Player, color_on_sheet, fresh_dry_ink, mark_shown, open_game, stored_records }
+import ./player {
+  Player, begin, color_on_sheet, fresh_dry_ink, mark_shown, open_game, saved_picture, see,
+  stored_records,
+}
 
 with test_tabs
 
@@ -21,40 +24,14 @@ fn shelve(tab: BrowserTab, finished: [Folio]) {
 
 fn offered(tab: BrowserTab) -> List<Text> { tab.texts(css(".folios li:has(.kept) i")) }
 
-pub fn see(tab: BrowserTab, title: Str) {
-  tab.click(in_row(title, "See your page"))
-  expect tab.is_visible("The page is written")
-  expect tab.is_visible(role(:img, "A page that reads: {title}"))
-}
-
-pub fn begin(tab: BrowserTab, folio: Folio) -> Player {
-  if folio.is_own() {
-    tab.click("Your own words")
-    tab.type("What shall the page say?", folio.title())
-    tab.click("Rule the page")
-  } else {
-    tab.click(css(".folio", showing: folio.title()))
-  }
-
-  wait(2s)
-  Player { tab, course: Course(folio) }
-}
-
 fn finish(tab: BrowserTab, folio: Folio) {
   var player = begin(tab, folio)
-  player.write_page()
+  player.write_page_as_advised()
   expect tab.is_visible("The page is written")
 }
 
 // Its figures, ink sum and buttons, and then the seals that were won.
-pub fn results(tab: BrowserTab) -> List<Text> { tab.texts(css(".results, .earned b")) }
-
-pub fn saved_picture(tab: BrowserTab) -> List<u8> {
-  earlier = tab.downloads().size
-  tab.click("Save the page")
-  expect becomes_true(10s, () => tab.downloads().size > earlier)
-  tab.downloads()[earlier].body
-}
+fn results(tab: BrowserTab) -> List<Text> { tab.texts(css(".results, .earned b")) }
 
 test "a finished page is kept as it was, until it's finished again" {
   set_time_limit(20m)
@@ -66,7 +43,7 @@ test "a finished page is kept as it was, until it's finished again" {
   player.take_up_pen()
   player.trace_to(330)
   wait(2s)
-  player.write_page()
+  player.write_page_as_advised()
   (faster, smeared, picture) = (player.figures(), results(tab), saved_picture(tab))
   first_mark = mark_shown(tab)
   expect faster[2] == "1" and not tab.is_visible(warning)
@@ -96,7 +73,7 @@ test "a finished page is kept as it was, until it's finished again" {
   player.at = 0
   player.take_up_pen()
   wait(6s)
-  player.write_page()
+  player.write_page_as_advised()
   best_mark = max(first_mark, mark_shown(tab))
   (slower, spotless, records) = (player.figures(), results(tab), stored_records(tab))
   expect slower[0] > faster[0] and slower[2] == "0"
@@ -123,9 +100,8 @@ test "two tabs keep each other's pages, and own words have one place" {
   }
 
   second.visit("/?words=hello")
-  wait(2s)
-  var player = Player { tab: second, course: Course(own_folio(["hello"])) }
-  player.write_page()
+  var player = Player(second, own_folio(["hello"]))
+  player.write_page_as_advised()
   first.show()
   expect offered(first) == ["dip the quill", "hello"]
   see(first, "hello")

@@ -2,10 +2,9 @@ import test_tabs { BrowserTab, TestColor, css, wait }
 import ./course { Course }
 import ./folios { folios }
 import ./manuscript { Manuscript }
-import ./player { color_on_sheet, open_game, verdict }
+import ./player { color_on_sheet, open_game, saved_picture, see, verdict }
 import ./run { Run }
 import ./scribe { hairline_angle, trial_angle, write_to }
-import ./shelf { saved_picture, see }
 import ./vector { Vector }
 
 with test_tabs
