@@ -1,7 +1,7 @@
 import test_tabs { css, open_blank_tab, wait }
 import ./course { Course }
 import ./folios { folios }
-import ./player { color_on_sheet, fresh_dry_ink, open_game }
+import ./player { color_on_sheet, fresh_dry_ink, is_bare, open_game }
 
 with test_tabs
 
@@ -12,7 +12,7 @@ test "the trial pen writes the title" {
   course = Course(folios[5])
   last_gate = course.gates.last_where(gate => gate.demand == :thick) else panic("it has gates")
   wait(2s)
-  expect color_on_sheet(tab, course, course.guide.point_at(last_gate.at)).r > 160
+  expect is_bare(color_on_sheet(tab, course, course.guide.point_at(last_gate.at)))
   wait(7s)
   expect color_on_sheet(tab, course, course.guide.point_at(last_gate.at)) == fresh_dry_ink
 }

@@ -1,5 +1,5 @@
 import test_tabs { css, role, wait }
-import ./player { open_game, start_first_folio }
+import ./player { full_nib, is_bare, open_game, start_first_folio }
 
 with test_tabs
 
@@ -14,7 +14,7 @@ test "a pause stops the clock, the nib and the drying, until the nib is taken up
   wait(3s)
   expect player.advice() == "Paused. Take up the nib to go on."
   expect (player.figures(), player.ink_sum()) == paused
-  expect player.color_of(player.beside(100)).b == 226
+  expect player.color_beside(100).b == 226
   player.take_up_pen()
   wait(1s)
   expect player.figures()[0] == "3.0 s"
@@ -58,8 +58,8 @@ test "starting over wipes the page, and leaving it half written records nothing"
   player.tab.press("backspace")
   wait(100ms)
   expect player.figures() == ["0.0 s", "level", "0", "–"]
-  expect player.ink_sum() == "10.0 in the nib + 0.0 on the page = 10 drops"
-  expect player.color_of(player.beside(100)).r > 160
+  expect player.ink_sum() == full_nib
+  expect is_bare(player.color_beside(100))
   player.tab.click("All pages")
   expect player.tab.texts(css(".folios li"))[0] == "I dip the quill"
 }

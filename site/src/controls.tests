@@ -5,27 +5,23 @@ import ./lookout { advise, wet_crossing }
 import ./records { score_of }
 import ./run { Run }
 import ./stroke { turn_between }
-import ./player { Player, fresh_dry_ink, start_first_folio }
+import ./player { Player, fresh_dry_ink, is_bare, is_ink, start_first_folio }
 
 with test_tabs
 
 // Around this step, the first flourish sweeps to the left and a little upward.
 const sweep = 100
 
-fn is_inked(player: Player, at: Int, distance: F64 = 0.0) -> Bool {
-  player.color_of(player.beside(at, distance: distance)).r < 110
-}
-
 test "the nib follows the pointer only once it's been taken up" {
   set_time_limit(120s)
   var player = start_first_folio()
   player.click_at(player.beside(400))
   player.trace_to(150)
-  expect not is_inked(player, sweep)
+  expect is_bare(player.color_beside(sweep))
   player.at = 0
   player.take_up_pen()
   player.trace_to(150)
-  expect is_inked(player, sweep)
+  expect is_ink(player.color_beside(sweep))
 }
 
 test "ink goes on blue, and dries black" {
@@ -33,9 +29,9 @@ test "ink goes on blue, and dries black" {
   var player = start_first_folio()
   player.take_up_pen()
   player.trace_to(150)
-  expect player.color_of(player.beside(sweep)).b == 226
+  expect player.color_beside(sweep).b == 226
   wait(3s)
-  expect player.color_of(player.beside(sweep)) == fresh_dry_ink
+  expect player.color_beside(sweep) == fresh_dry_ink
 }
 
 test "the keys and the wheel twist the nib, and so change the width of the stroke" {
@@ -46,8 +42,9 @@ test "the keys and the wheel twist the nib, and so change the width of the strok
   if twist == "wheel" { player.tab.scroll_by(css("canvas"), 0.0, 500.0) }
   player.take_up_pen()
   player.trace_to(150)
-  expect is_inked(player, sweep, distance: 6.0) == (twist == "none")
-  expect is_inked(player, 28)
+  flank = player.color_beside(sweep, distance: 6.0)
+  expect if twist == "none" { is_ink(flank) } else { is_bare(flank) }
+  expect is_ink(player.color_beside(28))
 }
 
 test "the arrow keys steer" {
@@ -55,9 +52,9 @@ test "the arrow keys steer" {
   player = start_first_folio()
   player.hold_key("right", 400ms)
   player.hold_key("down", 400ms)
-  expect not is_inked(player, sweep)
+  expect is_bare(player.color_beside(sweep))
   player.hold_key("left", 1500ms)
-  expect player.color_of(player.beside(sweep)).r < 110
+  expect is_ink(player.color_beside(sweep))
 }
 
 test "a finger steers, a second one is ignored, and a canceled touch lets go" {
@@ -71,11 +68,11 @@ test "a finger steers, a second one is ignored, and a canceled touch lets go" {
   wait(1s)
   tab.finger_down(canvas, far.x, far.y, finger: 2)
   wait(1s)
-  expect is_inked(player, 22) and not is_inked(player, sweep)
+  expect is_ink(player.color_beside(22)) and is_bare(player.color_beside(sweep))
   tab.cancel_touch()
   tab.finger_down(canvas, far.x, far.y, finger: 3)
   wait(1s)
-  expect is_inked(player, sweep)
+  expect is_ink(player.color_beside(sweep))
 }
 
 test "a twist key that's let go while the help is open doesn't stay held" {
@@ -93,7 +90,7 @@ test "a twist key that's let go while the help is open doesn't stay held" {
 
 // The first gate turns green once the nib has been twisted clockwise for 400 ms.
 fn is_gate_open(player: Player) -> Bool {
-  player.color_of(player.beside(player.course.gates[0].at + 1, distance: 12.0)).g == 138
+  player.color_beside(player.course.gates[0].at + 1, distance: 12.0).g == 138
 }
 
 test "a twist key goes on twisting when the mouse leaves its button" {

@@ -7,16 +7,14 @@ import ./manuscript { flourished_page }
 import ./paint/sheet { sheet_of }
 import ./picture { Picture }
 import ./player {
-  Player, begin, color_on_guide, fresh_dry_ink, open_game, saved_picture, see, verdict,
+  Player, begin, color_on_guide, fresh_dry_ink, full_nib, is_ink, open_game, saved_picture, see,
+  thickest, verdict,
 }
 import ./scribe { trial_angle }
 import ./vector { Vector }
 
 with test_tabs
 
-const full_dip = "10.0 in the nib + 0.0 on the page = 10 drops"
-
-fn is_ink(color: TestColor) -> Bool { color.r < 110 and color.g < 100 }
 fn is_gold(color: TestColor) -> Bool { color.r > 170 and 120 < color.g < 190 and color.b < 100 }
 
 fn middle_of(guide: Guide, accent: Int) -> Vector {
@@ -25,13 +23,13 @@ fn middle_of(guide: Guide, accent: Int) -> Vector {
 
 // The nib is taken up where the player's course starts, and lays ink along its first 96 steps.
 fn expect_start(edit player: Player) {
-  expect player.ink_sum() == full_dip
+  expect player.ink_sum() == full_nib
   player.at = 0
   player.take_up_pen()
   player.trace_to(96)
   wait(4s)
-  written = player.course.trial.marks[..70].max_by(mark => mark.ink) else panic("it has marks")
-  expect player.ink_sum() != full_dip and is_ink(player.color_of(written.stroke.from))
+  expect player.ink_sum() != full_nib
+  expect is_ink(player.color_of(thickest(player.course.trial.marks[..70])))
 }
 
 test "hello begins at its h, and has no ink above its letters on the sheet or in the picture" {
@@ -42,7 +40,7 @@ test "hello begins at its h, and has no ink above its letters on the sheet or in
 
   // The line is 838 wide, and the h begins 56 in.
   expect guide.point_at(0).distance_to(Vector { x: -418.2, y: -4.0 }) < 0.001
-  expect player.ink_sum() == full_dip
+  expect player.ink_sum() == full_nib
   player.write_page_at_angles(trial_angle)
   expect player.figures()[1] == "15.1 s"
   wait(4s)
@@ -121,7 +119,7 @@ test "page I has its flourish, and the same words of one's own don't, before it 
   // The writing beside the list is as far as the big flourish's loop.
   wait(4s)
   title = Course(folios[5])
-  crown = title.trial.marks[..300].max_by(mark => mark.ink)?.stroke.from else panic("it has marks")
+  crown = thickest(title.trial.marks[..300])
   expect color_on_guide(tab, title.guide, crown) == fresh_dry_ink
 }
 
@@ -140,7 +138,7 @@ test "own words that were kept with flourishes keep them, and are written again 
 
   // The gold is still over its letters, and the sheet still has room for the big flourish.
   saved = Picture(saved_picture(tab), sheet_of(guide))
-  crown = page.marks[..300].max_by(mark => mark.ink)?.stroke.from else panic("it has marks")
+  crown = thickest(page.marks[..300])
   expect is_ink(color_on_guide(tab, guide, crown)) and is_ink(saved.color_of(crown))
   for dot in [middle_of(guide, 0), middle_of(guide, 2)] {
     expect is_gold(color_on_guide(tab, guide, dot)) and is_gold(saved.color_of(dot))

@@ -1,7 +1,9 @@
 import test_tabs { becomes_true, css, role, wait }
 import ./paint/sheet { sheet_of }
 import ./picture { Picture }
-import ./player { Player, color_on_sheet, fresh_dry_ink, open_game, stored_records }
+import ./player {
+  Player, color_on_sheet, fresh_dry_ink, is_bare, is_ink, open_game, stored_records, thickest,
+}
 
 with test_tabs
 
@@ -118,12 +120,11 @@ test "a link opens its page, which can be written, saved and sent on, and leaves
   // It's the player's own page. The trial pen kept to the guide, where the skid threw this one off.
   saved = Picture(picture.body, sheet_of(player.course.guide))
   expect saved.color_of(player.beside(100)) == fresh_dry_ink
-  expect saved.color_of(player.beside(167)).r > 160
-  expect saved.color_of(player.beside(167, distance: -28.0)).r < 110
+  expect is_bare(saved.color_of(player.beside(167)))
+  expect is_ink(saved.color_of(player.beside(167, distance: -28.0)))
 
   // The thickest part of the last flourish is still blue on the screen, and dry in the picture.
-  ending = player.course.trial.marks[player.course.length() - 40..]
-  flourish = ending.max_by(mark => mark.ink)?.stroke.from else panic("it has marks")
+  flourish = thickest(player.course.trial.marks[player.course.length() - 40..])
   expect color_on_sheet(tab, player.course, flourish).b > 140
   expect saved.color_of(flourish).b <= 50
 

@@ -1,5 +1,7 @@
 import test_tabs { BrowserTab, css, role }
-import ./player { begin, color_on_sheet, mark_shown, open_game, see, start_first_folio, verdict }
+import ./player {
+  begin, color_on_sheet, full_nib, is_ink, mark_shown, open_game, see, start_first_folio, verdict,
+}
 import ./scribe { hairline_angle, trial_angle }
 
 with test_tabs
@@ -18,13 +20,13 @@ test "a finished page is scored, remembered and followed by the next" {
   expect "22.0 s" < time < trial
   expect tab.texts(css(".earned b")) == ["Swift", "Spotless", "Thrifty"]
   mark = mark_shown(tab)
-  expect course.gates.all(
-    gate => color_on_sheet(tab, course, course.guide.point_at(gate.at)).r < 110
-  )
+  for gate in course.gates {
+    expect is_ink(color_on_sheet(tab, course, course.guide.point_at(gate.at)))
+  }
 
   tab.click("Next: oh my hand")
   expect tab.is_visible(role(:img, "A page that reads: oh my hand"))
-  expect player.ink_sum() == "10.0 in the nib + 0.0 on the page = 10 drops"
+  expect player.ink_sum() == full_nib
   tab.reload()
   expect tab.texts(css(".folios li"))[..3] == [
     "I dip the quill {time} Hand {mark} See your page",

@@ -4,11 +4,22 @@ import ./camera { Camera }
 import ./course { Course }
 import ./folios { Folio, folios }
 import ./guide { Guide }
+import ./ink { Mark }
 import ./paint/sheet { sheet_of }
 import ./stroke { turn_between }
 import ./vector { Vector }
 
 pub const fresh_dry_ink = TestColor { r: 30, g: 22, b: 30, a: 255 }
+pub const full_nib = "10.0 in the nib + 0.0 on the page = 10 drops"
+
+// Ink may be wet or dry, and a bare place may have the guide on it. A stroke's edge is neither.
+pub fn is_ink(color: TestColor) -> Bool { color.r < 110 and color.g < 100 }
+pub fn is_bare(color: TestColor) -> Bool { color.r > 160 }
+
+// Where the thickest of these strokes begins, which is the surest place to find their color.
+pub fn thickest(marks: [Mark]) -> Vector {
+  marks.max_by(mark => mark.ink)?.stroke.from else panic("there are strokes")
+}
 
 // `at` is the step that the pointer has been taken to, and `angle` is where the wheel has left the
 // nib.
@@ -107,6 +118,10 @@ pub fn Player.color_of(self, point: Vector) -> TestColor {
 pub fn Player.beside(self, at: Int, distance: F64 = 0.0) -> Vector {
   step = @course.guide.steps[at]
   step.from + step.heading().quarter_turned() * distance
+}
+
+pub fn Player.color_beside(self, at: Int, distance: F64 = 0.0) -> TestColor {
+  @color_of(@beside(at, distance: distance))
 }
 
 pub fn Player.point_at(self, point: Vector) {

@@ -1,6 +1,6 @@
 import test_tabs { becomes_true, css, wait }
 import ./folios { folios, own_folio }
-import ./player { Player, begin, open_game, start_first_folio, verdict }
+import ./player { Player, begin, full_nib, is_bare, open_game, start_first_folio, verdict }
 import ./scribe { trial_angle }
 
 with test_tabs
@@ -16,7 +16,7 @@ fn specks_up_to(player: Player, end: Int) -> F64 {
 test "the sum of the ink follows the stroke, and a well adds whole drops" {
   set_time_limit(120s)
   var player = start_first_folio()
-  expect player.ink_sum() == "10.0 in the nib + 0.0 on the page = 10 drops"
+  expect player.ink_sum() == full_nib
   player.take_up_pen()
   player.trace_to(200)
   wait(500ms)
@@ -91,9 +91,9 @@ test "a nib that runs dry gets its ink back at the well, but not its time" {
   player.trace_to(360, pace: 100ms)
   expect becomes_true(1s, () => player.advice().starts_with("The nib has run dry"))
   expect becomes_true(3s, () => player.advice().starts_with("Take up the nib again."))
-  expect player.ink_sum() == "10.0 in the nib + 0.0 on the page = 10 drops"
+  expect player.ink_sum() == full_nib
   expect player.figures()[1] == "{player.figures()[0]} behind" and player.figures()[0] > "8.0 s"
-  expect player.color_of(player.beside(100)).r > 160
+  expect is_bare(player.color_beside(100))
 }
 
 test "a twist costs the hand only once it's on the page" {

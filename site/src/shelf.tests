@@ -5,7 +5,7 @@ import ./manuscript { unmarked_file, written }
 import ./scribe { trial_angle }
 import ./player {
   Player, begin, color_on_sheet, fresh_dry_ink, mark_shown, open_game, saved_picture, see,
-  stored_records,
+  stored_records, thickest,
 }
 
 with test_tabs
@@ -56,8 +56,7 @@ test "a finished page is kept as it was, until it's finished again" {
 
   // The last flourish would still be blue, two seconds after a finish.
   wait(2s)
-  ending = player.course.trial.marks[player.course.length() - 40..]
-  flourish = ending.max_by(mark => mark.ink)?.stroke.from else panic("it has marks")
+  flourish = thickest(player.course.trial.marks[player.course.length() - 40..])
   expect color_on_sheet(tab, player.course, flourish).b <= 50
 
   tab.click("All pages")
