@@ -32,7 +32,8 @@ claim before Shelf.put(key, contents) {
 
 view Page() {
   <main
-    class="dark desk {game.screen.name}"
+    class="dark desk"
+    class.racing={game.is_racing}
     on.keydown={
       sound.wake()
       controls.press_key(event)
@@ -41,17 +42,22 @@ view Page() {
     on.pointerup={sound.wake()}
     on.keyup={controls.release_key(event)}
   >
-    match game.screen {
-      :choosing => <Contents/>
-      :admiring => if game.admired is some(page) { <Results page={page}/> }
-      :racing => {
-        <TopBar><RaceTools/></TopBar>
-        <BottomBar/>
-      }
-    }
+    <Panels/>
     <Stage/>
     <Help/>
     <toasts.ToastList/>
     <tooltips.Tooltips/>
   </main>
+}
+
+// The desk changes with every frame, so reading it in Page would draw all of that again each time.
+view Panels() {
+  match game.desk {
+    :choosing(_) => <Contents/>
+    :racing(race) => {
+      <TopBar pen={race.run.pen} elapsed={race.run.elapsed}><RaceTools/></TopBar>
+      <BottomBar advice={race.advice}/>
+    }
+    :admiring(admired) => <Results admired={admired}/>
+  }
 }

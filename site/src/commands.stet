@@ -21,7 +21,7 @@ pub fn press_key(event: KeyEvent) {
   action_asked = @listener.press(event, @commands) else return
   match action_asked {
     :pause => game.pause()
-    :start_over => if game.screen != :choosing { game.start_over() }
+    :start_over => game.start_over()
     :toggle_sound => sound.toggle()
     :show_help => show_help()
   }

@@ -26,7 +26,7 @@ pub fn nudge(control: Control) {
 }
 
 pub fn press_key(event: KeyEvent) {
-  if game.screen != :racing or event.ctrl or event.meta or event.alt { return }
+  if not game.is_racing or event.ctrl or event.meta or event.alt { return }
   control = @held.press_key(event) else return
   event.prevent_default()
   if event.repeat { return }
@@ -39,9 +39,10 @@ pub fn press_key(event: KeyEvent) {
 pub fn release_key(event: KeyEvent) { @held.release_key(event) }
 
 pub fn press_pointer(event: PointerEvent, camera: Camera) {
-  if not @pointers.press(event, camera) or game.screen != :racing { return }
+  if not @pointers.press(event, camera) { return }
+  :racing(race) = game.desk else return
   pressed = camera.to_page(pixel_of(event))
-  if pressed.distance_to(game.run.nib(game.course)) <= steering.reach { game.take_up_pen() }
+  if pressed.distance_to(race.run.nib(game.course)) <= steering.reach { game.take_up_pen() }
 }
 
 pub fn move_pointer(event: PointerEvent, camera: Camera) { @pointers.move(event, camera) }
@@ -49,7 +50,7 @@ pub fn lift_pointer(event: PointerEvent) { @pointers.lift(event) }
 pub fn lose_pointer(event: PointerEvent) { @pointers.lose(event) }
 
 pub fn turn_wheel(event: PointerEvent) {
-  if game.screen != :racing or event.ctrl { return }
+  if not game.is_racing or event.ctrl { return }
   event.prevent_default()
   @wheel_turn -= event.dy * degrees_per_wheel_pixel
 }
@@ -65,7 +66,7 @@ task rest_when_away {
 
 // Nor is the release of a button that went away with the race while it was held.
 task let_go_between_races {
-  restart on game.screen
+  restart on game.is_racing
 
   @held = Holds()
 }
@@ -74,14 +75,15 @@ fn arrows() -> Vector { Vector { x: axis(:left, :right), y: axis(:up, :down) } }
 
 // Where on the page the player is steering to.
 pub fn aim() -> Vector? {
+  :racing(race) = game.desk else return none
   if arrows() == Vector {} { return @pointers.place() }
-  game.course.guide.point_at(game.run.pen.at()) + arrows().unit() * arrow_reach
+  game.course.guide.point_at(race.run.pen.at()) + arrows().unit() * arrow_reach
 }
 
 // The next frame's camera, which would go from `camera` to `eased` with no pointer on the page.
 pub fn slide_page(camera: Camera, eased: Camera) -> Camera {
-  if arrows() == Vector {} {
-    return @pointers.slide_page(camera, eased, game.course, game.run)
+  if game.desk is :racing(race) and arrows() == Vector {} {
+    return @pointers.slide_page(camera, eased, game.course, race.run)
   }
 
   @pointers.let_slide(eased)

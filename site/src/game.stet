@@ -1,12 +1,14 @@
-// The state of the game: which page is on the desk, and how the race over it is going.
+// The state of the game: what's on the desk, and the records.
 import storage
 import ./course { Course }
 import ./folios { Folio, folios }
+import ./guide { Guide }
 import ./lookout { Advice, advise }
 import ./manuscript { Manuscript }
 import ./records { Best, Records, best_in }
 import ./run { Event, Run }
 import ./shelf
+import ./stroke { Stroke }
 import ./vector { Vector }
 
 // Until a race begins, the trial pen writes the title at this many times its real speed.
@@ -14,28 +16,35 @@ const demonstration_speed = 6.0
 
 const title_page = folios[folios.size - 1]
 
-pub type Screen = choosing | racing | admiring
+// Beside the list, the trial pen has been writing the title for `time` milliseconds of its own.
+pub type Desk = choosing(time: F64) | racing(Race) | admiring(Admired)
 
-pub var course = Course(title_page)
-pub var run = Run()
-pub var advice = Advice.begin_line
-var has_begun = false
-pub var demonstration_time = 0.0
+pub data Race { run: Run = Run(), advice: Advice = :begin_line }
 
-// The finished page that's on the desk, whether it has just been written or was kept.
-pub var admired: Manuscript? = none
-pub var failed_to_keep = false
-pub var shows_faults = false
-
-pub live screen = match @admired {
-  some(_) => Screen.admiring
-  none if @has_begun => Screen.racing
-  none => Screen.choosing
+// A finished page, with the guide that it was written on. For a kept page, that may differ from the
+// one that a race of the same words has now.
+pub data Admired {
+  page: Manuscript,
+  guide: Guide,
+  age: Age,
+  failed_to_keep: Bool = false,
+  shows_faults: Bool = false,
 }
 
-// The guide of the sheet that's showing. A kept page's may differ from the one that a race of the
-// same words has now.
-pub live guide = if @admired is some(page) { page.guide() } else { @course.guide }
+// A page that has just been written dries by its run's clock. One that was kept dried long ago.
+pub type Age = drying(Run) | just_dried | kept
+
+// The time that its ink is shown at.
+pub fn Admired.now(self) -> Int {
+  if @age is :drying(run) { run.now } else { Int.max_value() }
+}
+
+pub var desk = Desk.choosing(0.0)
+pub live is_racing = @desk is :racing(_)
+
+// The course for the words that are on the desk. It's slow to lay out, so it stays for as long as
+// they do, and is ready for them to be written again.
+pub var course = Course(title_page)
 
 // The records from before there were marks are only read. A tab that still runs that game couldn't
 // read today's, and would save its own over them.
@@ -48,76 +57,91 @@ pub live next_unwritten = folios.first_where(folio => best_on(folio) is none) el
 
 fn lay_out(folio: Folio) {
   if folio != @course.folio { @course = Course(folio) }
-  @run = Run()
-  @advice = :begin_line
-  @admired = none
-  @failed_to_keep = false
-  @shows_faults = false
 }
 
 pub fn begin(folio: Folio) {
   lay_out(folio)
-  @has_begun = true
+  @desk = :racing(Race {})
 }
 
-pub fn start_over() { begin(copy @course.folio) }
+pub fn start_over() {
+  if @desk is not :choosing(_) { @desk = :racing(Race {}) }
+}
 
-pub fn admire(page: Manuscript) {
+pub fn admire_kept(page: Manuscript) {
   lay_out(page.folio())
-  @admired = page
+  @desk = :admiring(Admired { page, guide: page.guide(), age: :kept })
 }
-
-pub fn toggle_faults() { @shows_faults = not @shows_faults }
 
 pub fn leave() {
   lay_out(title_page)
-  @has_begun = false
-  @demonstration_time = 0.0
+  @desk = :choosing(0.0)
 }
 
-pub fn take_up_pen() { @run.take_up_pen() }
-pub fn pause() { @run.pause() }
+pub fn take_up_pen() {
+  if edit @desk is :racing(race) { race.run.take_up_pen() }
+}
 
-pub fn advance(time: F64, aim: Vector?, twist: F64) -> List<Event> {
-  if not @has_begun {
-    @demonstration_time += time * demonstration_speed
-    return []
+pub fn pause() {
+  if edit @desk is :racing(race) { race.run.pause() }
+}
+
+pub fn toggle_faults() {
+  if edit @desk is :admiring(admired) { admired.shows_faults = not admired.shows_faults }
+}
+
+// What there is to see and hear from a frame of a race. `stroke` is the first that was made in it.
+pub data Progress { events: List<Event>, nib: Vector, stroke: Stroke? }
+
+// Lets some milliseconds pass. Only a race has any progress to tell.
+pub fn advance(time: F64, aim: Vector?, twist: F64) -> Progress? {
+  match edit @desk {
+    :choosing(so_far) => so_far += time * demonstration_speed
+    :admiring(admired) => admired.let_dry(@course, time)
+    :racing(race) => {
+      progress = race.advance(@course, time, aim, twist)
+      if progress.events.has(:finished) { finish(copy race.run) }
+      return progress
+    }
   }
 
-  @run.twist(twist)
-  events = @run.advance(@course, aim, time)
-  @advice = advise(@course, @run, aim)
-  if events.has(:finished) { finish() }
-  events
+  none
 }
 
-// The time that the admired page's ink dries by. A kept page has no run, and dried long ago.
-pub fn admiring_time() -> Int {
-  if @run.phase == :finished { @run.now } else { Int.max_value() }
+fn Race.advance(edit self, course: Course, time: F64, aim: Vector?, twist: F64) -> Progress {
+  written = @run.pen.at()
+  @run.twist(twist)
+  events = @run.advance(course, aim, time)
+  @advice = advise(course, @run, aim)
+  Progress { events, nib: @run.nib(course), stroke: @run.pen.ink.marks.get(written)?.stroke }
+}
+
+fn Admired.let_dry(edit self, course: Course, time: F64) {
+  if edit @age is :drying(run) { _ = run.advance(course, none, time) } else { return }
+  if not @page.marks.any(mark => mark.is_wet(@now())) { @age = :just_dried }
 }
 
 // Whether the page that's showing is finished and dry.
 pub fn is_at_rest() -> Bool {
-  match @screen {
-    :choosing =>
-      not @course.trial.marks.any(mark => mark.is_wet(@demonstration_time.to_int_clamped()))
-    :admiring => not @run.pen.ink.marks.any(mark => mark.is_wet(@run.now))
-    :racing => false
+  match @desk {
+    :choosing(time) => not @course.trial.marks.any(mark => mark.is_wet(time.to_int_clamped()))
+    :racing(_) => false
+    :admiring(admired) => admired.age is not :drying(_)
   }
 }
 
-fn finish() {
-  page = Manuscript(@course, @run)
+fn finish(take run: Run) {
+  page = Manuscript(@course, run)
   if not @course.folio.is_own() { @saved.change(it => it.add(page.numeral, page.score)) }
-  @admired = page
+  @desk = :admiring(Admired { page, guide: @course.guide, age: :drying(run) })
   keep(page)
 }
 
 action keep(page: Manuscript) {
   overlap if running
 
-  is_kept = await shelf.keep(page)
+  if await shelf.keep(page) { return }
 
   // The player may have moved on meanwhile.
-  if not is_kept and @run.phase == :finished { @failed_to_keep = true }
+  if edit @desk is :admiring(admired) and admired.age is not :kept { admired.failed_to_keep = true }
 }

@@ -52,7 +52,7 @@ task follow_link {
     :refused(_) => toasts.show("The words in that link can't be written.", kind: :warning)
   }
 
-  await until game.screen == :choosing
+  await until game.desk is :choosing(_)
   drop_words_from_address()
 }
 

@@ -4,9 +4,8 @@ import icons { Icon }
 import ./commands
 import ./figures { seconds }
 import ./folios { Folio, folios }
-import ./game
+import ./game { Admired }
 import ./keepsake
-import ./manuscript { Manuscript }
 import ./own_words { OwnWords }
 import ./race_bars { Figure, InkSum }
 import ./records { Seal }
@@ -41,7 +40,7 @@ view FolioRow(folio: Folio) {
   <li>
     <FolioButton folio={folio}/>
     if shelf.pages.get(folio.numeral) is some(page) {
-      <button class="plain kept" aria-description={folio.title()} on.click={game.admire(page)}>
+      <button class="plain kept" aria-description={folio.title()} on.click={game.admire_kept(page)}>
         <Icon name={icons.scroll_text}/>"See your page"
       </button>
     }
@@ -82,10 +81,13 @@ view WaxSeal(seal: Seal, is_won: Bool) {
   </span>
 }
 
-pub view Results(page: Manuscript) {
+pub view Results(admired: Admired) {
+  live page = admired.page
+  live folio = @page.folio()
+
   // On a phone, the list or the focus may have scrolled the sheet and its mark out of sight.
   task scroll_to_top {
-    restart on game.shows_faults
+    restart on admired.shows_faults
 
     await next_draw()
     window.scroll_to(0, 0)
@@ -94,24 +96,24 @@ pub view Results(page: Manuscript) {
 
   <section id="results" class="panel results">
     <h1>"The page is written"</h1>
-    if game.failed_to_keep {
+    if admired.failed_to_keep {
       <div class="alert warning" role="alert">
         "This browser couldn't keep the page. Save it before you leave."
       </div>
     }
-    <Verdict hand={page.score.hand}/>
+    <Verdict hand={@page.score.hand} shows_faults={admired.shows_faults}/>
     <dl class="figures">
-      <Figure name="Your time" value={seconds(page.score.time)}/>
-      <Figure name="The trial pen" value={seconds(page.trial_time)}/>
-      <Figure name="Smears" value="{page.smears()}"/>
-      <Figure name="Ran dry" value="{page.times_dry}"/>
+      <Figure name="Your time" value={seconds(@page.score.time)}/>
+      <Figure name="The trial pen" value={seconds(@page.trial_time)}/>
+      <Figure name="Smears" value="{@page.smears()}"/>
+      <Figure name="Ran dry" value="{@page.times_dry}"/>
     </dl>
-    <InkSum sum={page.ledger} drops={page.drops_taken}/>
+    <InkSum sum={@page.ledger} drops={@page.drops_taken}/>
     <ul class="seals">
       for seal in Seal.all {
         // There was no Fair to win when an unmarked page was written.
-        if seal == :fair and page.score.hand is none { continue }
-        is_won = page.score.seals.has(seal)
+        if seal == :fair and @page.score.hand is none { continue }
+        is_won = @page.score.seals.has(seal)
         <li class.earned={is_won}>
           <WaxSeal seal={seal} is_won={is_won}/>
           <b>{seal.title}</b>
@@ -119,15 +121,15 @@ pub view Results(page: Manuscript) {
         </li>
       }
     </ul>
-    if game.course.folio.next() is some(next) {
+    if @folio.next() is some(next) {
       <button class="primary" autofocus on.click={game.begin(next)}>"Next: {next.title()}"</button>
     }
-    if game.course.folio.is_own() {
-      <button class="primary" autofocus on.click={own_words.copy_link(game.course.folio)}>
+    if @folio.is_own() {
+      <button class="primary" autofocus on.click={own_words.copy_link(@folio)}>
         "Copy a link for a friend"
       </button>
     }
-    <button on.click={keepsake.save_picture(page.marks)}>
+    <button on.click={keepsake.save_picture(@page, admired.guide)}>
       <Icon name={icons.download}/>"Save the page"
     </button>
     <div class="choices">

@@ -7,12 +7,12 @@ import ./hand { hand_of }
 import ./holds { Control }
 import ./ink { drops_per_nib }
 import ./lookout { Advice }
+import ./pen { Pen }
 
-live ledger = ledger_of(game.run.pen.ink)
-
-pub view TopBar(children: view()) {
-  live lead = lead_over(game.course.trial.time_at(game.run.pen.at()), game.run.elapsed)
-  live mark = hand_of(game.course, game.run.pen.ink.marks)?.mark()
+pub view TopBar(pen: Pen, elapsed: Int, children: view()) {
+  live ledger = ledger_of(pen.ink)
+  live lead = lead_over(game.course.trial.time_at(pen.at()), elapsed)
+  live mark = hand_of(game.course, pen.ink.marks)?.mark()
 
   <header class="top-bar">
     <div class="ink">
@@ -23,12 +23,12 @@ pub view TopBar(children: view()) {
           </span>
         }
       </div>
-      <InkSum sum={@ledger} drops={game.run.pen.ink.drops_taken}/>
+      <InkSum sum={@ledger} drops={pen.ink.drops_taken}/>
     </div>
     <dl class="figures">
-      <Figure name="Time" value={seconds(game.run.elapsed)}/>
+      <Figure name="Time" value={seconds(elapsed)}/>
       <Figure name="Against the trial" value={@lead}/>
-      <Figure name="Smears" value="{game.run.pen.ink.smears()}"/>
+      <Figure name="Smears" value="{pen.ink.smears()}"/>
       <Figure name="Hand" value={if @mark is some(mark) { "{mark}" } else { "–" }}/>
     </dl>
     <div class="tools">children()</div>
@@ -60,12 +60,12 @@ table words_for(advice: Advice) -> Str {
   :follow           => "Follow the red line to the next well."
 }
 
-pub view BottomBar() {
+pub view BottomBar(advice: Advice) {
   <footer class="bottom-bar">
     <TwistButton control={:anticlockwise}>
       <Icon name={icons.rotate_ccw}/><kbd>"A"</kbd>
     </TwistButton>
-    <p role="status">{words_for(game.advice)}</p>
+    <p role="status">{words_for(advice)}</p>
     <TwistButton control={:clockwise}><kbd>"D"</kbd><Icon name={icons.rotate_cw}/></TwistButton>
   </footer>
 }

@@ -3,6 +3,7 @@ import browser
 import ./camera { Camera }
 import ./controls
 import ./game
+import ./guide { Guide }
 import ./paint/brush { Brush, look_through }
 import ./paint/cues { Flash, flash_time, paint_cue, paint_flash }
 import ./paint/faults { paint_faults }
@@ -35,19 +36,13 @@ fn animate(canvas: HTMLCanvasElement) {
 
 // All that the picture depends on while nothing's moving. To spare the battery, it's then painted
 // only once a second.
-data Still {
-  screen: game.Screen,
-  shows_faults: Bool,
-  camera: Camera,
-  pixels_across: Int,
-  second: F64,
-}
+data Still { is_title: Bool, shows_faults: Bool, camera: Camera, pixels_across: Int, second: F64 }
 
 fn still_at(now: F64, canvas: HTMLCanvasElement) -> Still? {
   if not game.is_at_rest() { return none }
   Still {
-    screen: game.screen,
-    shows_faults: game.shows_faults,
+    is_title: game.desk is :choosing(_),
+    shows_faults: game.desk is :admiring(admired) and admired.shows_faults,
     camera: @camera,
     pixels_across: canvas.width,
     second: (now / 1000.0).floor(),
@@ -57,21 +52,25 @@ fn still_at(now: F64, canvas: HTMLCanvasElement) -> Still? {
 fn play(time: F64) {
   for edit flash in @flashes { flash.age += time }
   @flashes.retain(flash => flash.age < flash_time)
-  written = game.run.pen.at()
-  for happening in game.advance(time, controls.aim(), controls.take_twist(time)) {
-    @flashes.push(Flash { event: happening, place: game.run.nib(game.course) })
+  progress = game.advance(time, controls.aim(), controls.take_twist(time)) else return
+  for happening in progress.events {
+    @flashes.push(Flash { event: happening, place: progress.nib })
     sound.announce(happening)
   }
 
-  if game.run.pen.ink.marks.get(written) is some(fresh) { sound.scratch(fresh.stroke.breadth()) }
+  if progress.stroke is some(stroke) { sound.scratch(stroke.breadth()) }
 }
 
 fn wanted_camera(size: Vector) -> Camera {
-  if game.screen == :racing {
-    return Camera.following(game.course.guide, game.run.pen.at(), size)
+  match game.desk {
+    :choosing(_) => whole_sheet(game.course.guide, size)
+    :racing(race) => Camera.following(game.course.guide, race.run.pen.at(), size)
+    :admiring(admired) => whole_sheet(admired.guide, size)
   }
+}
 
-  Camera.fitting(sheet_of(game.guide).grown(60.0), size)
+fn whole_sheet(guide: Guide, size: Vector) -> Camera {
+  Camera.fitting(sheet_of(guide).grown(60.0), size)
 }
 
 fn paint(brush: Brush, now: F64) {
@@ -79,20 +78,19 @@ fn paint(brush: Brush, now: F64) {
   brush.clear_rect(0, 0, brush.canvas.width, brush.canvas.height)
   look_through(brush, @camera, window.device_pixel_ratio)
   in_view = @camera.in_view()
-  if game.screen == :choosing {
-    paint_demonstration(brush, game.course, game.demonstration_time.to_int_clamped(), in_view)
-  } else if game.admired is some(page) {
-    paint_page(brush, game.guide, page.marks, game.admiring_time(), in_view)
-    if game.shows_faults and page.score.hand is some(hand) {
-      paint_faults(brush, page.marks, hand, 1.0 / @camera.scale)
+  match game.desk {
+    :choosing(time) => paint_demonstration(brush, game.course, time.to_int_clamped(), in_view)
+    :racing(race) => {
+      paint_race(brush, game.course, race.run, in_view)
+      for flash in @flashes { paint_flash(brush, flash) }
+      paint_cue(brush, race.advice, race.run.nib(game.course), now)
     }
-  } else {
-    paint_race(brush, game.course, game.run, in_view)
-  }
-
-  if game.screen == :racing {
-    for flash in @flashes { paint_flash(brush, flash) }
-    paint_cue(brush, game.advice, game.run.nib(game.course), now)
+    :admiring(admired) => {
+      paint_page(brush, admired.guide, admired.page.marks, admired.now(), in_view)
+      if admired.shows_faults and admired.page.score.hand is some(hand) {
+        paint_faults(brush, admired.page.marks, hand, 1.0 / @camera.scale)
+      }
+    }
   }
 }
 

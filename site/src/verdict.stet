@@ -4,7 +4,7 @@ import ./hand { Hand }
 import ./paint/faults { kink_color, smear_color, untrue_color }
 import ./records { is_scrawl }
 
-pub view Verdict(hand: Hand?) {
+pub view Verdict(hand: Hand?, shows_faults: Bool) {
   <div class="verdict">
     if hand is some(marked) {
       <p><b>"Hand {marked.mark()}:"</b> " {marked.parts()}"</p>
@@ -12,9 +12,9 @@ pub view Verdict(hand: Hand?) {
         <p class="scrawl">"A hand under 50 sets no time and wins no Swift."</p>
       }
       <button on.click={game.toggle_faults()}>
-        if game.shows_faults { "Hide the faults" } else { "Show the faults" }
+        if shows_faults { "Hide the faults" } else { "Show the faults" }
       </button>
-      if game.shows_faults { <FaultKey/> }
+      if shows_faults { <FaultKey/> }
     } else {
       <p>"Not marked"</p>
     }
