@@ -132,7 +132,7 @@ fn best_twist(course: Course, run: Run) -> F64 {
     return if is_clockwise { -1.0 } else { 1.0 }
   }
 
-  turn = turn_between(run.pen.angle, course.trial.marks[run.pen.at()].stroke.angle)
+  turn = turn_between(run.pen.angle, course.trial.dabs[run.pen.at()].stroke.angle)
   if turn.abs() < 4.0 { 0.0 } else { turn / turn.abs() }
 }
 

@@ -14,7 +14,7 @@ pub type Course {
   pub readonly legs: List<Leg>,
 }
   // The trial wrote the whole guide, and the legs cover it from end to end.
-  claim @trial.marks.size == @guide.steps.size
+  claim @trial.dabs.size == @guide.steps.size
   claim @legs.size >= 1 and @legs[0].from == 0 and @legs[@legs.size - 1].to == @guide.steps.size
   claim every i in 1..@legs.size { @legs[i].from == @legs[i - 1].to }
   claim every leg in @legs { leg.from <= leg.to <= @guide.steps.size }
@@ -24,7 +24,7 @@ pub type Course {
   }
 
 spec fn used_on(trial: Trial, leg: Leg) -> Int {
-  trial.marks[leg.from..leg.to].sum(mark => Int(mark.ink))
+  trial.dabs[leg.from..leg.to].sum(dab => Int(dab.ink))
 }
 
 pub fn Course.new(folio: Folio) -> Course {
@@ -37,11 +37,11 @@ pub fn Course.new(folio: Folio) -> Course {
     Guide(folio.lines, if folio.numeral == "" { :plain } else { :flourished }),
   )
 
-  // The wells are spaced by this course's own trial, and by the ink that its marks really took.
+  // The wells are spaced by this course's own trial, and by the ink that its dabs really took.
   claim every leg in result.legs { used_on(result.trial, leg) <= allowance(folio.spare) }
   claim every leg in result.legs {
-    leg.to == result.trial.marks.size
-      or used_on(result.trial, leg) + result.trial.marks[leg.to].ink > allowance(folio.spare)
+    leg.to == result.trial.dabs.size
+      or used_on(result.trial, leg) + result.trial.dabs[leg.to].ink > allowance(folio.spare)
   }
 
   // Even the smallest dip is enough for what the trial used, with the page's share to spare.
@@ -52,7 +52,7 @@ pub fn Course.new(folio: Folio) -> Course {
   guide = folio.guide()
   gates = place_gates(guide, folio.gate_spacing, folio.demands)
   trial = Trial(guide, gates, folio.pace)
-  spent = trial.marks.map(mark => Spent.of(mark.ink) else panic("one step took over a drop"))
+  spent = trial.dabs.map(dab => Spent.of(dab.ink) else panic("one step took over a drop"))
   Course { folio, guide, gates, trial, legs: space_wells(spent, folio.spare) }
 }
 

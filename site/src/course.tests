@@ -7,9 +7,9 @@ import ./verse { verse_of }
 
 test "the trial passes every gate without a smear" {
   course = Course(folios[each(0..6)])
-  expect course.trial.marks.size == course.length()
-  expect course.trial.marks.all(mark => not mark.is_smeared)
-  expect course.gates.all(gate => gate.admits(course.trial.marks[gate.at].stroke))
+  expect course.trial.dabs.size == course.length()
+  expect course.trial.dabs.all(dab => not dab.is_smeared)
+  expect course.gates.all(gate => gate.admits(course.trial.dabs[gate.at].stroke))
 }
 
 test "the trial can be written again with only the ink from the wells" {
@@ -27,9 +27,9 @@ test "any words that fit make a page that can be finished" (keys: Keys) {
 
 fn write_again(course: Course) {
   var ink = Ink()
-  for at, mark in course.trial.marks {
+  for at, dab in course.trial.dabs {
     if course.has_well(at) { ink.dip() }
-    expect ink.write(mark.stroke, course.trial.times[at]) == :clean
+    expect ink.write(dab.stroke, course.trial.times[at]) == :clean
   }
 }
 
@@ -37,7 +37,7 @@ test "with half as much again to spare, the trial uses just under six drops betw
   course = Course(folios[1])
   expect course.legs.size > 4
   for leg in course.legs[..course.legs.size - 1] {
-    used = course.trial.marks[leg.from..leg.to].sum(mark => Int(mark.stroke.cost()))
+    used = course.trial.dabs[leg.from..leg.to].sum(dab => Int(dab.stroke.cost()))
     expect 12_000 - 72 < used <= 12_000
   }
 }
@@ -50,7 +50,7 @@ test "the trial pen's place and its time agree" {
   trial = Course(folios[0]).trial
   expect (trial.time_at(0), trial.time_at(10)) == (0, 140)
   expect (trial.steps_by(0), trial.steps_by(139), trial.steps_by(140)) == (0, 9, 10)
-  expect trial.steps_by(trial.total_time()) == trial.marks.size
+  expect trial.steps_by(trial.total_time()) == trial.dabs.size
 }
 
 // The steps in each line, the gates, the wells and the time to beat.

@@ -113,18 +113,18 @@ fn Race.advance(edit self, course: Course, time: F64, aim: Vector?, twist: F64) 
   @run.twist(twist)
   events = @run.advance(course, aim, time)
   @advice = advise(course, @run, aim)
-  Progress { events, nib: @run.nib(course), stroke: @run.pen.ink.marks.get(written)?.stroke }
+  Progress { events, nib: @run.nib(course), stroke: @run.pen.ink.dabs.get(written)?.stroke }
 }
 
 fn Admired.let_dry(edit self, course: Course, time: F64) {
   if edit @age is :drying(run) { _ = run.advance(course, none, time) } else { return }
-  if not @page.marks.any(mark => mark.is_wet(@now())) { @age = :just_dried }
+  if not @page.dabs.any(dab => dab.is_wet(@now())) { @age = :just_dried }
 }
 
 // Whether the page that's showing is finished and dry.
 pub fn is_at_rest() -> Bool {
   match @desk {
-    :choosing(time) => not @course.trial.marks.any(mark => mark.is_wet(time.to_int_clamped()))
+    :choosing(time) => not @course.trial.dabs.any(dab => dab.is_wet(time.to_int_clamped()))
     :racing(_) => false
     :admiring(admired) => admired.age is not :drying(_)
   }

@@ -33,8 +33,8 @@ fn Desk.move_to(edit self, pixel: Vector) {
 // A frame goes as it does on the stage, and the nib is twisted as the trial pen's was.
 fn Desk.frame(edit self) {
   guide = @course.guide
-  if @course.trial.marks.get(@run.pen.at()) is some(mark) {
-    @run.twist(mark.stroke.angle - @run.pen.angle)
+  if @course.trial.dabs.get(@run.pen.at()) is some(dab) {
+    @run.twist(dab.stroke.angle - @run.pen.angle)
   }
 
   _ = @run.advance(@course, @grip.place, @frame_time)

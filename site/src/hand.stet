@@ -2,7 +2,7 @@
 import bytes { Bytes }
 import ./course { Course }
 import ./guide { Step }
-import ./ink { Mark }
+import ./ink { Dab }
 import ./stroke { Stroke, turn_between }
 
 const width_leeway = 5.0
@@ -30,67 +30,67 @@ pub type Hand {
 
 pub Hand is Bytes
 
-// The hand of the marks that have been made on a course, if there are any.
-pub fn hand_of(course: Course, marks: [Mark]) -> Hand? {
-  claim (result is none) == marks.is_empty()
+// The hand of the dabs that have been made on a course, if there are any.
+pub fn hand_of(course: Course, dabs: [Dab]) -> Hand? {
+  claim (result is none) == dabs.is_empty()
 
   // Every fault is listed once, and nothing else is.
-  spec written = range_list(0, marks.size)
+  spec written = range_list(0, dabs.size)
   claim if result is some(hand) {
-    hand.strokes == marks.size
-      and hand.untrue == written.filter(at => not should_be_true(course, marks[at].stroke, at))
-      and hand.kinks == written.filter(at => should_be_kink(course, marks, at))
-      and hand.smears == written.filter(at => marks[at].is_smeared)
+    hand.strokes == dabs.size
+      and hand.untrue == written.filter(at => not should_be_true(course, dabs[at].stroke, at))
+      and hand.kinks == written.filter(at => should_be_kink(course, dabs, at))
+      and hand.smears == written.filter(at => dabs[at].is_smeared)
   }
 
-  judge(marks, course.trial.marks, course.guide.steps)
+  judge(dabs, course.trial.dabs, course.guide.steps)
 }
 
 spec fn should_be_true(course: Course, stroke: Stroke, at: Int) -> Bool {
-  (stroke.width() - course.trial.marks[at].stroke.width()).abs() <= 5.0 + 1e-9
+  (stroke.width() - course.trial.dabs[at].stroke.width()).abs() <= 5.0 + 1e-9
     and stroke.to.distance_to(course.guide.steps[at].to).abs() <= 12.0 + 1e-9
 }
 
-spec fn should_be_kink(course: Course, marks: [Mark], at: Int) -> Bool {
+spec fn should_be_kink(course: Course, dabs: [Dab], at: Int) -> Bool {
   at > 0
     and course.guide.steps[at - 1].to == course.guide.steps[at].from
-    and not turn_between(marks[at - 1].stroke.angle, marks[at].stroke.angle).abs() <= 20.0 + 1e-9
+    and not turn_between(dabs[at - 1].stroke.angle, dabs[at].stroke.angle).abs() <= 20.0 + 1e-9
 }
 
 // Neither time, nor ink, nor what was written and taken back has any say in the mark.
-pub proof fn depends_only_on_the_page(course: Course, marks: [Mark], others: [Mark]) {
-  require marks.size == others.size <= course.length()
-  require every at, mark in marks {
-    identical(mark.stroke, others[at].stroke) and mark.is_smeared == others[at].is_smeared
+pub proof fn depends_only_on_the_page(course: Course, dabs: [Dab], others: [Dab]) {
+  require dabs.size == others.size <= course.length()
+  require every at, dab in dabs {
+    identical(dab.stroke, others[at].stroke) and dab.is_smeared == others[at].is_smeared
   }
 
-  claim if hand_of(course, marks) returns first {
+  claim if hand_of(course, dabs) returns first {
     if hand_of(course, others) returns second { first == second }
   }
 
-  spec written = range_list(0, marks.size)
+  spec written = range_list(0, dabs.size)
   proof filter_same(
     written,
-    at => not should_be_true(course, marks[at].stroke, at),
+    at => not should_be_true(course, dabs[at].stroke, at),
     at => not should_be_true(course, others[at].stroke, at),
   )
   proof filter_same(
     written,
-    at => should_be_kink(course, marks, at),
+    at => should_be_kink(course, dabs, at),
     at => should_be_kink(course, others, at),
   )
 }
 
-fn judge(marks: [Mark], exemplar: [Mark], steps: [Step]) -> Hand? {
-  if marks.is_empty() { return none }
+fn judge(dabs: [Dab], exemplar: [Dab], steps: [Step]) -> Hand? {
+  if dabs.is_empty() { return none }
   var untrue = List<Int>(), kinks = List<Int>(), smears = List<Int>()
-  for at, mark in marks {
-    if not is_true(mark.stroke, exemplar[at].stroke, steps[at]) { untrue.push(at) }
-    if has_kink(marks, steps, at) { kinks.push(at) }
-    if mark.is_smeared { smears.push(at) }
+  for at, dab in dabs {
+    if not is_true(dab.stroke, exemplar[at].stroke, steps[at]) { untrue.push(at) }
+    if has_kink(dabs, steps, at) { kinks.push(at) }
+    if dab.is_smeared { smears.push(at) }
   }
 
-  Hand { strokes: marks.size, untrue, kinks, smears }
+  Hand { strokes: dabs.size, untrue, kinks, smears }
 }
 
 fn is_true(stroke: Stroke, exemplar: Stroke, step: Step) -> Bool {
@@ -99,10 +99,10 @@ fn is_true(stroke: Stroke, exemplar: Stroke, step: Step) -> Bool {
 }
 
 // The guide says which strokes join, since a pen that's been sent back may start a hair off.
-fn has_kink(marks: [Mark], steps: [Step], at: Int) -> Bool {
+fn has_kink(dabs: [Dab], steps: [Step], at: Int) -> Bool {
   at > 0
     and steps[at].from == steps[at - 1].to
-    and is_sharp_turn(marks[at - 1].stroke.angle, marks[at].stroke.angle)
+    and is_sharp_turn(dabs[at - 1].stroke.angle, dabs[at].stroke.angle)
 }
 
 pub fn is_sharp_turn(from: F64, to: F64) -> Bool {

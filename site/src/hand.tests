@@ -11,8 +11,8 @@ fn ruled(size: Int, heading: F64 = 0.0) -> List<Step> {
 
 fn angle_for(width: F64) -> F64 { ((width - 2.0) / 22.0).asin().to_degrees() }
 
-fn written_at(steps: [Step], angle: F64, drift: Vector = Vector {}) -> List<Mark> {
-  List.filled_by(steps.size, at => Mark {
+fn written_at(steps: [Step], angle: F64, drift: Vector = Vector {}) -> List<Dab> {
+  List.filled_by(steps.size, at => Dab {
     stroke: Stroke { step: at, from: steps[at].from + drift, to: steps[at].to + drift, angle },
     ink: 1,
     spill: 0,
@@ -22,24 +22,24 @@ fn written_at(steps: [Step], angle: F64, drift: Vector = Vector {}) -> List<Mark
   })
 }
 
-// The marks are on a straight line to the right, where the trial pen's strokes are 15 wide.
-fn judge_ruled(marks: [Mark]) -> Hand {
-  steps = ruled(marks.size)
-  judge(marks, written_at(steps, angle_for(15.0)), steps) else panic("there are strokes")
+// The dabs are on a straight line to the right, where the trial pen's strokes are 15 wide.
+fn judge_ruled(dabs: [Dab]) -> Hand {
+  steps = ruled(dabs.size)
+  judge(dabs, written_at(steps, angle_for(15.0)), steps) else panic("there are strokes")
 }
 
 // A page of 1,000 strokes. Those that aren't true are out of place, and each kink mirrors the nib,
 // which leaves the width as it was.
 pub fn hand_with(true_strokes: Int, kinks: Int = 0, smears: Int = 0) -> Hand {
-  var marks = written_at(ruled(1000), angle_for(15.0))
+  var dabs = written_at(ruled(1000), angle_for(15.0))
   for at in 0..1000 {
-    edit mark = marks[at]
-    if at >= true_strokes { (mark.stroke.from.y, mark.stroke.to.y) = (30.0, 30.0) }
-    if min(at, kinks) % 2 == 1 { mark.stroke.angle *= -1.0 }
-    mark.is_smeared = at < smears
+    edit dab = dabs[at]
+    if at >= true_strokes { (dab.stroke.from.y, dab.stroke.to.y) = (30.0, 30.0) }
+    if min(at, kinks) % 2 == 1 { dab.stroke.angle *= -1.0 }
+    dab.is_smeared = at < smears
   }
 
-  judge_ruled(marks)
+  judge_ruled(dabs)
 }
 
 test "the mark is the percentage of true strokes, rounded down, less the kinks and smears" {
@@ -70,19 +70,19 @@ test "a stroke is true if it ends within 12 of its place, in any direction" {
 }
 
 test "it's the end of a stroke that has to be in place, and not its start" {
-  var marks = written_at(ruled(2), angle_for(15.0), drift: Vector { y: 11.9 })
-  (marks[0].stroke.to.y, marks[1].stroke.from.y) = (12.2, 12.2)
-  expect judge_ruled(marks).untrue == [0]
+  var dabs = written_at(ruled(2), angle_for(15.0), drift: Vector { y: 11.9 })
+  (dabs[0].stroke.to.y, dabs[1].stroke.from.y) = (12.2, 12.2)
+  expect judge_ruled(dabs).untrue == [0]
 }
 
 // The kinks in the trial pen's strokes, if the nib is at 40° before a step and at `angle` from it.
 fn kinks_from_turning(course: Course, turned_at: Int, angle: F64) -> List<Int> {
-  var marks = copy course.trial.marks
-  for edit mark in marks {
-    mark.stroke.angle = if mark.stroke.step < turned_at { 40.0 } else { angle }
+  var dabs = copy course.trial.dabs
+  for edit dab in dabs {
+    dab.stroke.angle = if dab.stroke.step < turned_at { 40.0 } else { angle }
   }
 
-  hand_of(course, marks)?.kinks else panic("there are strokes")
+  hand_of(course, dabs)?.kinks else panic("there are strokes")
 }
 
 test "a kink is a turn of more than 20°, by the shortest way" {
@@ -111,6 +111,6 @@ test "the trial pen makes no kink at a gate, whichever way the guide runs there"
   for heading in 0..180 {
     guide = Guide { ..any_guide, steps: ruled(260, heading: F64(heading)) }
     trial = Trial(guide, gates, 10)
-    expect judge(trial.marks, trial.marks, guide.steps)?.mark() == 100
+    expect judge(trial.dabs, trial.dabs, guide.steps)?.mark() == 100
   }
 }

@@ -64,7 +64,7 @@ test "a smear takes no more than is left, and then the nib is dry" {
   expect ink.write(down(900.0), 0) == :dry
 }
 
-test "marks are taken back, with their smears, only as far as the last dip" {
+test "dabs are taken back, with their smears, only as far as the last dip" {
   var ink = dipped()
   _ = ink.write(across(5.0), 0)
   ink.dip()

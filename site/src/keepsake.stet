@@ -32,6 +32,6 @@ fn painted_sheet(page: Manuscript, guide: Guide) -> HTMLCanvasElement {
   canvas.height = size.y.floor()
   brush = canvas.get_context("2d") else panic("a new canvas has a 2D context")
   look_through(brush, Camera.fitting(sheet, size), 1.0)
-  paint_page(brush, guide, page.marks, Int.max_value(), sheet)
+  paint_page(brush, guide, page.dabs, Int.max_value(), sheet)
   canvas
 }

@@ -31,9 +31,7 @@ pub fn is_open(course: Course, gate: Gate, pen: Pen) -> Bool {
 }
 
 // The trial pen's angle for the step that this pen takes next.
-pub fn pale_edge(course: Course, pen: Pen) -> F64? {
-  course.trial.marks.get(pen.at())?.stroke.angle
-}
+pub fn pale_edge(course: Course, pen: Pen) -> F64? { course.trial.dabs.get(pen.at())?.stroke.angle }
 
 // The one thing that the player most needs to be told.
 pub type Advice =
@@ -61,7 +59,7 @@ pub fn advise(course: Course, run: Run, aim: Vector?) -> Advice {
   spec is_clear = run.phase == :writing
     and every gate in course.gates { not run.pen.at() <= gate.at <= run.pen.at() + 60 }
   spec is_off = run.pen.at() < course.length()
-    and is_sharp_turn(run.pen.angle, course.trial.marks[run.pen.at()].stroke.angle)
+    and is_sharp_turn(run.pen.angle, course.trial.dabs[run.pen.at()].stroke.angle)
   claim if result == :follow { not (is_clear and is_off) }
   claim if result == :lay_nib {
     is_clear

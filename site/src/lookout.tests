@@ -19,7 +19,7 @@ test "a wet crossing is shown for exactly as long as it would smear" {
 
   var hasty = copy run
   lead_to(edit hasty, course, 330)
-  expect hasty.pen.ink.marks.first_where(mark => mark.is_smeared)?.stroke.to == crossing.place
+  expect hasty.pen.ink.dabs.first_where(dab => dab.is_smeared)?.stroke.to == crossing.place
 
   _ = run.advance(course, none, F64(crossing.wait - 4))
   expect wet_crossing(course, run) is not none
@@ -91,7 +91,7 @@ test "the pale edge isn't mentioned from 60 steps before a gate until it's passe
   advice = [61, 60, 50, 0, -1].map(ahead => {
     var run = written_to(course, gate.at - ahead)
     run.twist(gate.ideal_angle(course.guide) - run.pen.angle)
-    expect pale_edge(course, run.pen) == course.trial.marks[gate.at - ahead].stroke.angle
+    expect pale_edge(course, run.pen) == course.trial.dabs[gate.at - ahead].stroke.angle
     expect is_open(course, gate, run.pen) and is_off_edge(course, run.pen)
     advise(course, run, none)
   })

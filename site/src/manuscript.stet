@@ -6,7 +6,7 @@ import ./figures { Ledger, ledger_of }
 import ./folios { Folio, folios, own_folio }
 import ./guide { Guide }
 import ./hand { hand_of }
-import ./ink { Mark, specks_per_drop }
+import ./ink { Dab, specks_per_drop }
 import ./records { Score, score_of }
 import ./run { Run }
 import ./verse { verse_of }
@@ -15,39 +15,40 @@ import ./verse { verse_of }
 pub type Manuscript {
   pub readonly numeral: Text,
   pub readonly lines: List<Text>,
-  pub readonly marks: List<Mark>,
+  pub readonly dabs: List<Dab>,
   pub readonly ledger: Ledger,
   pub readonly drops_taken: Int,
   pub readonly score: Score,
   pub readonly trial_time: Int,
   pub readonly times_dry: Int,
 }
-  // Its ink sum comes to whole drops, and counts the ink that's really in its marks.
+  // Its ink sum comes to whole drops, and counts the ink that's really in its dabs.
   claim @ledger.on_page + @ledger.in_nib == @drops_taken * 10
   claim (@ledger.on_page - 1) * specks_per_drop
-    < @marks.sum(mark => Int(mark.ink) + mark.spill) * 10
+    < @dabs.sum(dab => Int(dab.ink) + dab.spill) * 10
     <= @ledger.on_page * specks_per_drop
   // Its mark is for all of its strokes.
-  claim if @score.hand is some(hand) { hand.strokes == @marks.size }
+  claim if @score.hand is some(hand) { hand.strokes == @dabs.size }
 
-Manuscript is Bytes
+// The pages that browsers have already kept have the dabs under this name.
+Manuscript is Bytes { dabs as "marks" }
 
 pub fn Manuscript.new(course: Course, run: Run) -> Manuscript {
   require run.phase == :finished
 
   // It's the page that was written, with that run's figures.
   claim result.numeral == course.folio.numeral and result.lines == course.folio.lines
-  claim identical(result.marks, run.pen.ink.marks) and result.smears() == run.pen.ink.smears()
+  claim identical(result.dabs, run.pen.ink.dabs) and result.smears() == run.pen.ink.smears()
   claim result.drops_taken == run.pen.ink.drops_taken and result.times_dry == run.times_dry
   claim result.score == score_of(course, run) and result.trial_time == course.trial.total_time()
 
   // It's marked as the race marked it, by the strokes that are kept with it.
-  claim result.score.hand == hand_of(course, result.marks)
+  claim result.score.hand == hand_of(course, result.dabs)
 
   Manuscript {
     numeral: course.folio.numeral,
     lines: course.folio.lines,
-    marks: run.pen.ink.marks,
+    dabs: run.pen.ink.dabs,
     ledger: ledger_of(run.pen.ink),
     drops_taken: run.pen.ink.drops_taken,
     score: score_of(course, run),
@@ -56,7 +57,7 @@ pub fn Manuscript.new(course: Course, run: Run) -> Manuscript {
   }
 }
 
-pub fn Manuscript.smears(self) -> Int { @marks.count(mark => mark.is_smeared) }
+pub fn Manuscript.smears(self) -> Int { @dabs.count(dab => dab.is_smeared) }
 
 pub fn Manuscript.folio(self) -> Folio {
   folios.first_where(folio => folio.numeral == @numeral) else own_folio(@lines)
@@ -66,7 +67,7 @@ pub fn Manuscript.folio(self) -> Folio {
 // flourishes, and then they have more strokes than today's guide has steps.
 pub fn Manuscript.guide(self) -> Guide {
   guide = @folio().guide()
-  if @marks.size > guide.steps.size { Guide(@lines, :flourished) } else { guide }
+  if @dabs.size > guide.steps.size { Guide(@lines, :flourished) } else { guide }
 }
 
 // A checksum comes first, since a damaged stroke would read as some other stroke.
@@ -105,5 +106,5 @@ fn Manuscript.fits_its_folio(self) -> Bool {
     @folio().lines
   }
 
-  @lines == lines and @marks.size == @guide().steps.size
+  @lines == lines and @dabs.size == @guide().steps.size
 }

@@ -48,7 +48,7 @@ data UnmarkedScore { time: Int, seals: List<Seal> }
 data UnmarkedPage {
   numeral: Text,
   lines: List<Text>,
-  marks: List<Mark>,
+  marks: List<Dab>,
   ledger: Ledger,
   drops_taken: Int,
   score: UnmarkedScore,
@@ -66,7 +66,7 @@ pub fn unmarked_file() -> List<u8> {
   contents = bytes.encode(UnmarkedPage {
     numeral: "I",
     lines: ["dip the", "quill"],
-    marks: run.pen.ink.marks,
+    marks: run.pen.ink.dabs,
     ledger: Ledger { on_page: 108, in_nib: 92 },
     drops_taken: 20,
     score: UnmarkedScore { time: 19_020, seals: [:swift, :spotless, :thrifty] },

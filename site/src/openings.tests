@@ -29,7 +29,7 @@ fn expect_start(edit player: Player) {
   player.trace_to(96)
   wait(4s)
   expect player.ink_sum() != full_nib
-  expect is_ink(player.color_of(thickest(player.course.trial.marks[..70])))
+  expect is_ink(player.color_of(thickest(player.course.trial.dabs[..70])))
 }
 
 test "hello begins at its h, and has no ink above its letters on the sheet or in the picture" {
@@ -57,10 +57,10 @@ test "hello begins at its h, and has no ink above its letters on the sheet or in
     expect not is_ink(color_on_guide(tab, guide, Vector { x: F64(x), y: -280.0 }))
   }
 
-  for mark in player.course.trial.marks.filter(it => it.stroke.step % 50 == 0) {
-    if mark.stroke.width() < 18.0 { continue }
-    expect is_ink(saved.color_of(mark.stroke.to))
-    expect is_ink(color_on_guide(tab, guide, mark.stroke.to))
+  for dab in player.course.trial.dabs.filter(it => it.stroke.step % 50 == 0) {
+    if dab.stroke.width() < 18.0 { continue }
+    expect is_ink(saved.color_of(dab.stroke.to))
+    expect is_ink(color_on_guide(tab, guide, dab.stroke.to))
   }
 }
 
@@ -119,7 +119,7 @@ test "page I has its flourish, and the same words of one's own don't, before it 
   // The writing beside the list is as far as the big flourish's loop.
   wait(4s)
   title = Course(folios[5])
-  crown = thickest(title.trial.marks[..300])
+  crown = thickest(title.trial.dabs[..300])
   expect color_on_guide(tab, title.guide, crown) == fresh_dry_ink
 }
 
@@ -138,7 +138,7 @@ test "own words that were kept with flourishes keep them, and are written again 
 
   // The gold is still over its letters, and the sheet still has room for the big flourish.
   saved = Picture(saved_picture(tab), sheet_of(guide))
-  crown = thickest(page.marks[..300])
+  crown = thickest(page.dabs[..300])
   expect is_ink(color_on_guide(tab, guide, crown)) and is_ink(saved.color_of(crown))
   for dot in [middle_of(guide, 0), middle_of(guide, 2)] {
     expect is_gold(color_on_guide(tab, guide, dot)) and is_gold(saved.color_of(dot))

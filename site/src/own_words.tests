@@ -124,7 +124,7 @@ test "a link opens its page, which can be written, saved and sent on, and leaves
   expect is_ink(saved.color_of(player.beside(167, distance: -28.0)))
 
   // The thickest part of the last flourish is still blue on the screen, and dry in the picture.
-  flourish = thickest(player.course.trial.marks[player.course.length() - 40..])
+  flourish = thickest(player.course.trial.dabs[player.course.length() - 40..])
   expect color_on_sheet(tab, player.course, flourish).b > 140
   expect saved.color_of(flourish).b <= 50
 

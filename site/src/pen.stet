@@ -24,13 +24,13 @@ pub type Pen {
   skids_left: Bool = false,
 }
   claim 0 <= @skid <= skid_steps
-  // There's one mark for each step, in order.
-  claim every at, mark in @ink.marks { mark.stroke.step == at }
+  // There's one dab for each step, in order.
+  claim every at, dab in @ink.dabs { dab.stroke.step == at }
 
 pub fn Pen.new() -> Pen { Pen {} }
 
 // The step that it takes next.
-pub fn Pen.at(self) -> Size { @ink.marks.size }
+pub fn Pen.at(self) -> Size { @ink.dabs.size }
 
 pub fn Pen.dip(edit self) { @ink.dip() }
 pub fn Pen.twist(edit self, degrees: F64) { @angle += degrees }
@@ -52,7 +52,7 @@ pub fn Pen.take_step(edit self, step: Step, gate: Gate?, lean: Vector, now: Int)
   spec tried = old @stroke_to(step, @next_drift(step, gate, lean))
   claim @at() == old @at() + (if has_moved { 1 } else { 0 })
   claim if not has_moved { identical(self, old self) }
-  claim if has_moved and gate is some(it) { it.admits(@ink.marks[old @at()].stroke) }
+  claim if has_moved and gate is some(it) { it.admits(@ink.dabs[old @at()].stroke) }
   claim if result == :smeared { @skid > 0 } else { @skid <= old @skid }
 
   // Nothing stops the pen but a shut gate, or too little ink.
@@ -60,17 +60,15 @@ pub fn Pen.take_step(edit self, step: Step, gate: Gate?, lean: Vector, now: Int)
   claim (result == :dry) == (result != :barred and old @ink.in_nib < tried.cost())
 
   // It smears, and so skids, just when the stroke that it leaves crosses ink that's wet at `now`.
-  claim (result == :smeared) == (has_moved and crosses_wet_ink(old @ink.marks, tried, now))
+  claim (result == :smeared) == (has_moved and crosses_wet_ink(old @ink.dabs, tried, now))
   claim if result == :smeared { @skid == skid_steps }
   claim if result == :clean { @skid == max(old @skid - 1, 0) }
   claim if has_moved {
-    mark = @ink.marks[old @at()]
-    identical(mark.stroke, tried)
-      and mark.made_at() == now
-      and mark.is_smeared == (result == :smeared)
+    dab = @ink.dabs[old @at()]
+    identical(dab.stroke, tried) and dab.made_at() == now and dab.is_smeared == (result == :smeared)
   }
 
-  claim every i, mark in old @ink.marks { identical(@ink.marks[i], mark) }
+  claim every i, dab in old @ink.dabs { identical(@ink.dabs[i], dab) }
   claim @ink.drops_taken == old @ink.drops_taken and @ink.dipped_at == old @ink.dipped_at
 
   drift = @next_drift(step, gate, lean)
@@ -82,10 +80,8 @@ pub fn Pen.take_step(edit self, step: Step, gate: Gate?, lean: Vector, now: Int)
   @drift = drift
   if outcome == :smeared {
     @skid = skid_steps
-    @skids_left = @ink.marks.any(mark => {
-      mark.is_wet(now)
-        and stroke.crosses(mark.stroke)
-        and ends_up_on_right(mark.stroke, stroke, step)
+    @skids_left = @ink.dabs.any(dab => {
+      dab.is_wet(now) and stroke.crosses(dab.stroke) and ends_up_on_right(dab.stroke, stroke, step)
     })
 
     return :smeared
@@ -128,14 +124,14 @@ fn Pen.swerve(self, step: Step, lean: Vector) -> Vector {
 pub fn Pen.step_back(edit self, steps: [Step]) -> Bool {
   claim result == (old @at() > old @ink.dipped_at)
   claim @at() == old @at() - (if result { 1 } else { 0 })
-  claim every i, mark in @ink.marks { identical(mark, old @ink.marks[i]) }
+  claim every i, dab in @ink.dabs { identical(dab, old @ink.dabs[i]) }
   claim @ink.drops_taken == old @ink.drops_taken and @ink.dipped_at == old @ink.dipped_at
 
   // The next try doesn't begin out of control.
   claim @skid == 0
 
   @skid = 0
-  last = copy @ink.marks.last()?.stroke else return false
+  last = copy @ink.dabs.last()?.stroke else return false
   if not @ink.take_back() { return false }
   @drift = last.from - steps[last.step].from
   true

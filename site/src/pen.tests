@@ -27,7 +27,7 @@ test "the nib is steered off the guide, but only so far" {
       _ = pen.take_step(rightward(at), none, Vector { y: lean }, 0)
     }
 
-    expect pen.ink.marks[149].stroke.to.y.is_near(reached, 0.1)
+    expect pen.ink.dabs[149].stroke.to.y.is_near(reached, 0.1)
   }
 }
 
@@ -93,21 +93,21 @@ fn expect_skids_to_clear(seed: u32) {
   steps =
     Guide([List.filled_by(3, _ => u8(chance.below(26)) + 'a').utf8_lossy()], :flourished).steps
   ink = scrawl(steps, edit chance)
-  for at, smear in ink.marks {
+  for at, smear in ink.dabs {
     if not smear.is_smeared { continue }
-    cut = ink.marks.find_where(mark => smear.stroke.crosses(mark.stroke)) else panic("it smeared")
+    cut = ink.dabs.find_where(dab => smear.stroke.crosses(dab.stroke)) else panic("it smeared")
 
     // Past a corner, it's another line.
-    along = ink.marks[cut].stroke.travel().unit()
-    line = ink.marks[max(0, cut - 4)..cut + 5].filter(
-      mark => mark.stroke.travel().unit().distance_to(along) < 0.2
+    along = ink.dabs[cut].stroke.travel().unit()
+    line = ink.dabs[max(0, cut - 4)..cut + 5].filter(
+      dab => dab.stroke.travel().unit().distance_to(along) < 0.2
     )
     for later in at + 1..min(at + 17, steps.size) {
       // The guide itself may turn, or lead back over the line.
       heading = steps[later].heading()
       if heading.distance_to(steps[at].heading()) > 0.5 { break }
       if along.cross(heading) * along.cross(smear.stroke.travel()) <= 0.0 { break }
-      expect not line.any(mark => ink.marks[later].stroke.crosses(mark.stroke))
+      expect not line.any(dab => ink.dabs[later].stroke.crosses(dab.stroke))
     }
   }
 }
@@ -130,7 +130,7 @@ test "leaning into the wet loop of a d doesn't slip through it" {
     _ = pen.take_step(step, none, if at < 738 { Vector {} } else { Vector { x: -6.0 } }, 0)
   }
 
-  expect pen.ink.marks[700..].count(mark => mark.is_smeared) == 1
+  expect pen.ink.dabs[700..].count(dab => dab.is_smeared) == 1
 }
 
 test "no hand gets round a wet loop without a smear" (seed: u32) {
@@ -139,5 +139,5 @@ test "no hand gets round a wet loop without a smear" (seed: u32) {
   steps = Guide(["{Char("bdefghjklyz"[chance.below(11)])}"], :flourished).steps
 
   // This leaves out the loops of the two flourishes.
-  expect scrawl(steps, edit chance).marks[500..steps.size - 300].any(mark => mark.is_smeared)
+  expect scrawl(steps, edit chance).dabs[500..steps.size - 300].any(dab => dab.is_smeared)
 }

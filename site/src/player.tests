@@ -4,7 +4,7 @@ import ./camera { Camera }
 import ./course { Course }
 import ./folios { Folio, folios }
 import ./guide { Guide }
-import ./ink { Mark }
+import ./ink { Dab }
 import ./paint/sheet { sheet_of }
 import ./stroke { turn_between }
 import ./vector { Vector }
@@ -17,8 +17,8 @@ pub fn is_ink(color: TestColor) -> Bool { color.r < 110 and color.g < 100 }
 pub fn is_bare(color: TestColor) -> Bool { color.r > 160 }
 
 // Where the thickest of these strokes begins, which is the surest place to find their color.
-pub fn thickest(marks: [Mark]) -> Vector {
-  marks.max_by(mark => mark.ink)?.stroke.from else panic("there are strokes")
+pub fn thickest(dabs: [Dab]) -> Vector {
+  dabs.max_by(dab => dab.ink)?.stroke.from else panic("there are strokes")
 }
 
 // `at` is the step that the pointer has been taken to, and `angle` is where the wheel has left the

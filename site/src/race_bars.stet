@@ -12,7 +12,7 @@ import ./pen { Pen }
 pub view TopBar(pen: Pen, elapsed: Int, children: view()) {
   live ledger = ledger_of(pen.ink)
   live lead = lead_over(game.course.trial.time_at(pen.at()), elapsed)
-  live mark = hand_of(game.course, pen.ink.marks)?.mark()
+  live mark = hand_of(game.course, pen.ink.dabs)?.mark()
 
   <header class="top-bar">
     <div class="ink">

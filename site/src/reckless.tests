@@ -5,7 +5,7 @@ import ./course { Course }
 import ./folios { Folio, folios }
 import ./guide { Step }
 import ./hand { hand_of }
-import ./ink { Mark }
+import ./ink { Dab }
 import ./run { Event, Run }
 import ./scribe { hairline_angle, roving_lead }
 import ./stroke { Stroke }
@@ -45,14 +45,14 @@ fn model_crosses(steps: [Step], late: Stroke, early: Stroke) -> Bool {
   0.0 <= along_late <= 1.0 and 0.0 <= along_early <= 1.0
 }
 
-data ModelMark { stroke: Stroke, dries_at: F64, is_smeared: Bool }
+data ModelDab { stroke: Stroke, dries_at: F64, is_smeared: Bool }
 
 // `clock` and `page` are the model's, and `tally` is all that the run has reported.
 data Race {
   course: Course,
   run: Run = Run(),
   clock: F64 = 0.0,
-  page: List<ModelMark> = [],
+  page: List<ModelDab> = [],
   tally: List<Event> = [],
 }
 
@@ -66,14 +66,14 @@ fn Race.tick(edit self, aim: Vector?) {
     @page.truncate(@run.pen.at())
   }
 
-  if copy @run.pen.ink.marks.get(@page.size) is some(mark) { @check_new_mark(mark) }
+  if copy @run.pen.ink.dabs.get(@page.size) is some(dab) { @check_new_dab(dab) }
 }
 
-fn Race.check_new_mark(edit self, mark: Mark) {
-  (stroke, steps) = (mark.stroke, @course.guide.steps[..])
+fn Race.check_new_dab(edit self, dab: Dab) {
+  (stroke, steps) = (dab.stroke, @course.guide.steps[..])
   area = model_width(stroke) * model_distance(stroke.from, stroke.to)
-  expect F64(mark.ink) == area.round()
-  expect mark.is_smeared
+  expect F64(dab.ink) == area.round()
+  expect dab.is_smeared
     == @page.any(early => @clock < early.dries_at and model_crosses(steps, stroke, early.stroke))
 
   // The nib keeps to its lane, and leaves the page only between words.
@@ -88,9 +88,9 @@ fn Race.check_new_mark(edit self, mark: Mark) {
     expect if gate.demand == :thick { width >= 21.0 } else { width <= 9.0 }
   }
 
-  @page.push(ModelMark {
+  @page.push(ModelDab {
     stroke,
-    is_smeared: mark.is_smeared,
+    is_smeared: dab.is_smeared,
     dries_at: @clock + (250.0 + 125.0 * model_width(stroke)).round(),
   })
 }
@@ -98,18 +98,18 @@ fn Race.check_new_mark(edit self, mark: Mark) {
 // Checks the faults and the mark against the model's page, which has lost what was taken back.
 fn Race.check_hand(self) {
   var untrue = List<Int>(), kinks = List<Int>(), smears = List<Int>()
-  for at, mark in @page {
-    stroke = mark.stroke
-    too_wide = model_width(stroke) - model_width(@course.trial.marks[at].stroke)
+  for at, dab in @page {
+    stroke = dab.stroke
+    too_wide = model_width(stroke) - model_width(@course.trial.dabs[at].stroke)
     is_astray = model_distance(stroke.to, @course.guide.steps[at].to) > 12.0
     if too_wide.abs() > 5.0 or is_astray { untrue.push(at) }
-    if mark.is_smeared { smears.push(at) }
+    if dab.is_smeared { smears.push(at) }
     earlier = @page.get(at - 1)?.stroke else continue
     is_turned = (stroke.angle - earlier.angle).to_radians().sin().abs() > 20.0.to_radians().sin()
     if is_turned and model_distance(earlier.to, stroke.from) < 0.001 { kinks.push(at) }
   }
 
-  found = hand_of(@course, @run.pen.ink.marks)
+  found = hand_of(@course, @run.pen.ink.dabs)
   expect (found is none) == @page.is_empty()
   hand = found else return
   expect (hand.untrue, hand.kinks, hand.smears) == (untrue, kinks, smears)

@@ -21,17 +21,17 @@ pub data Score { time: Int, seals: List<Seal>, hand: Hand? = none }
 pub fn is_scrawl(hand: Hand?) -> Bool { hand is some(it) and it.mark() < passing_mark }
 
 pub fn score_of(course: Course, run: Run) -> Score {
-  claim result.time == run.elapsed and result.hand == hand_of(course, run.pen.ink.marks)
+  claim result.time == run.elapsed and result.hand == hand_of(course, run.pen.ink.dabs)
 
   // A tie with the trial pen's last stroke isn't a win.
   spec is_quicker = run.elapsed < (course.trial.times.last() else 0)
   claim result.seals.has(:swift)
     == (is_quicker and not (result.hand is some(it) and it.mark() < 50))
-  claim result.seals.has(:spotless) == every mark in run.pen.ink.marks { not mark.is_smeared }
+  claim result.seals.has(:spotless) == every dab in run.pen.ink.dabs { not dab.is_smeared }
   claim result.seals.has(:thrifty) == (run.times_dry == 0)
   claim result.seals.has(:fair) == (result.hand is some(it) and it.mark() >= 90)
 
-  hand = hand_of(course, run.pen.ink.marks)
+  hand = hand_of(course, run.pen.ink.dabs)
   seals = Seal.all.filter(seal => match seal {
     :swift => run.elapsed < course.trial.total_time() and not is_scrawl(hand)
     :spotless => run.pen.ink.smears() == 0

@@ -1,7 +1,7 @@
 // One attempt at a page, from the first dip to the last flourish.
 import ./course { Course }
 import ./gates { Gate }
-import ./ink { Mark, least_dip }
+import ./ink { Dab, least_dip }
 import ./pen { Pen }
 import ./steering { Pull }
 import ./vector { Vector }
@@ -46,15 +46,15 @@ spec fn Run.keeps_to_wells(self, course: Course) -> Bool {
 
 // Each gate that's behind the pen has a stroke through it that it admits.
 spec fn Run.keeps_to_gates(self, course: Course) -> Bool {
-  every at, mark in @pen.ink.marks {
-    every gate in course.gates { gate.at != at or suits(mark, gate) }
+  every at, dab in @pen.ink.dabs {
+    every gate in course.gates { gate.at != at or suits(dab, gate) }
   }
 }
 
 // It's opaque to keep the prover out of the trigonometry.
-spec fn suits(mark: Mark, gate: Gate) -> Bool {
+spec fn suits(dab: Dab, gate: Gate) -> Bool {
   opaque
-  gate.admits(mark.stroke)
+  gate.admits(dab.stroke)
 }
 
 // What holds between any moment of a run and a later one.
@@ -64,7 +64,7 @@ spec fn Run.follows_from(self, earlier: Run, course: Course) -> Bool {
     // What was written before the last well is safe.
     and @pen.ink.dipped_at >= earlier.pen.ink.dipped_at
     and (every at in 0..earlier.pen.ink.dipped_at {
-      identical(@pen.ink.marks[at], earlier.pen.ink.marks[at])
+      identical(@pen.ink.dabs[at], earlier.pen.ink.dabs[at])
     })
     // Neither time nor a dry nib is forgotten, and it finishes only at the end of the guide.
     and @elapsed >= earlier.elapsed
@@ -178,7 +178,7 @@ fn Run.write(edit self, course: Course, pull: Pull, edit events: List<Event>) {
   }
 
   // Ink dries by the run's own time.
-  claim if @pen.at() > old @pen.at() { @pen.ink.marks[old @pen.at()].made_at() == @now }
+  claim if @pen.at() > old @pen.at() { @pen.ink.dabs[old @pen.at()].made_at() == @now }
   claim @times_dry == old @times_dry + (if @phase is :dry(_) { 1 } else { 0 })
 
   speed = if @pen.skid > 0 { skid_speed } else { pull.speed() }
@@ -207,7 +207,7 @@ fn Run.write(edit self, course: Course, pull: Pull, edit events: List<Event>) {
 // Deals with whatever is at the step that the pen has just reached.
 fn Run.arrive(edit self, course: Course, edit events: List<Event>) {
   proved require @phase == :writing
-  claim identical(@pen.ink.marks, old @pen.ink.marks)
+  claim identical(@pen.ink.dabs, old @pen.ink.dabs)
 
   at = @pen.at()
   if course.gate_on(at - 1) is not none { events.push(:passed_gate) }
@@ -233,13 +233,13 @@ fn Run.go_back(edit self, course: Course) {
   if not @pen.step_back(course.guide.steps) { @phase = :sent_back }
 }
 
-// A step keeps to the gates if it leaves the earlier marks alone, and suits any gate that it
+// A step keeps to the gates if it leaves the earlier dabs alone, and suits any gate that it
 // passes.
 proof fn gates_stay_kept(course: Course, earlier: Run, later: Run) {
   require earlier.pen.at() <= later.pen.at() <= earlier.pen.at() + 1
-  require every at, mark in earlier.pen.ink.marks { identical(later.pen.ink.marks[at], mark) }
+  require every at, dab in earlier.pen.ink.dabs { identical(later.pen.ink.dabs[at], dab) }
   require if later.pen.at() > earlier.pen.at() and course.gate_on(earlier.pen.at()) is some(gate) {
-    suits(later.pen.ink.marks[earlier.pen.at()], gate)
+    suits(later.pen.ink.dabs[earlier.pen.at()], gate)
   }
 
   claim if earlier.keeps_to_gates(course) { later.keeps_to_gates(course) }

@@ -44,8 +44,8 @@ test "a careful player finishes a page of one letter" {
 }
 
 fn expect_careful_finish(course: Course) {
-  expect course.trial.marks.all(mark => not mark.is_smeared)
-  expect hand_of(course, course.trial.marks)?.mark() == 100
+  expect course.trial.dabs.all(dab => not dab.is_smeared)
+  expect hand_of(course, course.trial.dabs)?.mark() == 100
   (run, events) = play(course, true)
   expect run.phase == :finished and run.times_dry == 0
   expect events.count(event => event == :passed_gate) == course.gates.size
@@ -66,8 +66,7 @@ test "one wet crossing of a narrow loop is one smear, and spills half a drop" {
   (run, _) = play(Course(own_folio(["l"])), false)
 
   // The other loop is in the closing flourish.
-  expect run.pen.ink.marks.filter(mark => mark.is_smeared).map(mark => Int(mark.spill))
-    == [1000, 1000]
+  expect run.pen.ink.dabs.filter(dab => dab.is_smeared).map(dab => Int(dab.spill)) == [1000, 1000]
 }
 
 test "all four seals can be won on each folio" {
@@ -156,17 +155,17 @@ test "running dry takes a kink and a smear back with the ink" {
   well = course.legs[leg].from
   var run = Run()
   write_to(edit run, course, well, trial_angle)
-  at_well = hand_of(course, run.pen.ink.marks)
+  at_well = hand_of(course, run.pen.ink.dabs)
   expect at_well?.mark() == (if leg == 0 { none } else { some(100) })
 
   broadside = course.guide.steps.map(step => step.heading().angle() + 90.0)
   write_to(edit run, course, well + 5, (_, at) => trial_angle(course, at) + 45.0 * F64(at - well))
   write_to(edit run, course, 320, trial_angle, minds_wet_ink: false)
   write_to(edit run, course, course.length(), (_, at) => broadside[at])
-  spoiled = hand_of(course, run.pen.ink.marks) else panic("there are strokes")
+  spoiled = hand_of(course, run.pen.ink.dabs) else panic("there are strokes")
   expect not spoiled.kinks.is_empty() and not spoiled.smears.is_empty()
   _ = run.advance(course, none, 5000.0)
-  expect run.phase == :sent_back and hand_of(course, run.pen.ink.marks) == at_well
+  expect run.phase == :sent_back and hand_of(course, run.pen.ink.dabs) == at_well
 
   write_to(edit run, course, course.length(), trial_angle)
   expect score_of(course, run).hand?.parts() == "100% true, 0 kinks, 0 smears"

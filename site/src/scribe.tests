@@ -5,7 +5,7 @@ import ./stroke { turn_between }
 import ./vector { Vector }
 
 // These two say how to hold the nib on each step.
-pub fn trial_angle(course: Course, at: Int) -> F64 { course.trial.marks[at].stroke.angle }
+pub fn trial_angle(course: Course, at: Int) -> F64 { course.trial.dabs[at].stroke.angle }
 
 // Along the guide, except at a thick gate.
 pub fn hairline_angle(course: Course, at: Int) -> F64 {

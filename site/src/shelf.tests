@@ -56,7 +56,7 @@ test "a finished page is kept as it was, until it's finished again" {
 
   // The last flourish would still be blue, two seconds after a finish.
   wait(2s)
-  flourish = thickest(player.course.trial.marks[player.course.length() - 40..])
+  flourish = thickest(player.course.trial.dabs[player.course.length() - 40..])
   expect color_on_sheet(tab, player.course, flourish).b <= 50
 
   tab.click("All pages")
@@ -209,8 +209,8 @@ test "a kept page VI at once takes the place of the trial pen's, which has the s
 
   // The trial pen dips at every step, so only a player's ink grows pale.
   course = Course(folios[5])
-  thick = written(folios[5]).marks.filter(mark => mark.stroke.width() > 20.0)
-  palest = thick.min_by(mark => mark.load)?.stroke.from else panic("it has thick strokes")
+  thick = written(folios[5]).dabs.filter(dab => dab.stroke.width() > 20.0)
+  palest = thick.min_by(dab => dab.load)?.stroke.from else panic("it has thick strokes")
   expect color_on_sheet(tab, course, palest) == fresh_dry_ink
   see(tab, "before the nib runs dry")
   wait(200ms)

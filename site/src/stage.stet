@@ -86,9 +86,9 @@ fn paint(brush: Brush, now: F64) {
       paint_cue(brush, race.advice, race.run.nib(game.course), now)
     }
     :admiring(admired) => {
-      paint_page(brush, admired.guide, admired.page.marks, admired.now(), in_view)
+      paint_page(brush, admired.guide, admired.page.dabs, admired.now(), in_view)
       if admired.shows_faults and admired.page.score.hand is some(hand) {
-        paint_faults(brush, admired.page.marks, hand, 1.0 / @camera.scale)
+        paint_faults(brush, admired.page.dabs, hand, 1.0 / @camera.scale)
       }
     }
   }

@@ -2,7 +2,7 @@
 // spends decides where the wells go, and its time is the one to beat.
 import ./gates { Gate }
 import ./guide { Guide }
-import ./ink { Mark }
+import ./ink { Dab }
 import ./pen { Pen, italic_angle }
 import ./stroke { turn_between }
 import ./vector { Vector }
@@ -12,15 +12,15 @@ const degrees_per_step = 1.5
 // The pen starts to twist this many steps before a gate.
 const foresight = 40
 
-// `times` has the time at which each mark was made, in milliseconds.
-pub type Trial { pub readonly marks: List<Mark>, pub readonly times: List<Int> }
-  claim @times.size == @marks.size
-  claim every at, mark in @marks { mark.stroke.step == at and mark.made_at() == @times[at] }
-  claim every mark in @marks { mark.ink == mark.stroke.cost() }
+// `times` has the time at which each dab was made, in milliseconds.
+pub type Trial { pub readonly dabs: List<Dab>, pub readonly times: List<Int> }
+  claim @times.size == @dabs.size
+  claim every at, dab in @dabs { dab.stroke.step == at and dab.made_at() == @times[at] }
+  claim every dab in @dabs { dab.ink == dab.stroke.cost() }
 
 pub fn Trial.new(guide: Guide, gates: [Gate], pace: Size) -> Trial {
   // It writes the whole guide, and is never quicker than its pace.
-  claim result.marks.size == guide.steps.size
+  claim result.dabs.size == guide.steps.size
   claim every at in 0..result.times.size { result.times[at] >= result.time_at(at) + pace }
 
   var pen = Pen(), times = List<Int>(), now = 0
@@ -40,7 +40,7 @@ pub fn Trial.new(guide: Guide, gates: [Gate], pace: Size) -> Trial {
     if pen.take_step(step, gate, Vector {}, now) is :clean | :smeared { times.push(now) }
   }
 
-  Trial { marks: pen.ink.marks, times }
+  Trial { dabs: pen.ink.dabs, times }
 }
 
 // The pen keeps as close to the italic angle as the next gate comfortably allows.

@@ -56,7 +56,7 @@ test "the faults are marked where they are and nowhere else, and never in the pi
   see(tab, "dip the quill")
   wait(3s)
   expect verdict(tab) == "Hand 90: 97% true, 2 kinks, 1 smear"
-  places = page.marks.filter(mark => mark.stroke.step % 30 == 15).map(mark => mark.stroke.to)
+  places = page.dabs.filter(dab => dab.stroke.step % 30 == 15).map(dab => dab.stroke.to)
   (hidden, picture) = (places.map(place => color_on_sheet(tab, course, place)), saved_picture(tab))
   expect tab.count(css(".fault-key")) == 0
 
@@ -70,10 +70,10 @@ test "the faults are marked where they are and nowhere else, and never in the pi
   expect tab.bounding_box(css("canvas")).y == 0.0
   expect width == 320 or tab.bounding_box("Hide the faults").y.is_near(button.y, 1.0)
   expect not tab.overflows_horizontally(css("html, .panel, .fault-key"))
-  expect is_orange(color_on_sheet(tab, course, page.marks[thin_from + 25].stroke.to))
-  expect hand.kinks.all(at => has_sign(tab, course, page.marks[at].stroke.from, is_green))
-  expect has_sign(tab, course, page.marks[313].stroke.to, is_violet)
-  faults = (hand.untrue + hand.kinks + hand.smears).map(at => page.marks[at].stroke.to)
+  expect is_orange(color_on_sheet(tab, course, page.dabs[thin_from + 25].stroke.to))
+  expect hand.kinks.all(at => has_sign(tab, course, page.dabs[at].stroke.from, is_green))
+  expect has_sign(tab, course, page.dabs[313].stroke.to, is_violet)
+  faults = (hand.untrue + hand.kinks + hand.smears).map(at => page.dabs[at].stroke.to)
   for i, place in places {
     if faults.any(fault => fault.distance_to(place) < 100.0) { continue }
     expect color_on_sheet(tab, course, place) == hidden[i]

@@ -78,7 +78,7 @@ pub fn paint_wet_warning(brush: Brush, course: Course, run: Run) {
 
 pub fn paint_trial_pen(brush: Brush, course: Course, run: Run) {
   if run.elapsed == 0 { return }
-  stroke = course.trial.marks.get(course.trial.steps_by(run.elapsed))?.stroke else return
+  stroke = course.trial.dabs.get(course.trial.steps_by(run.elapsed))?.stroke else return
   brush.global_alpha = 0.28
   paint_nib(brush, stroke.from, stroke.angle)
   brush.global_alpha = 1

@@ -3,7 +3,7 @@ import browser
 import random
 import ../bounds { Bounds }
 import ../guide { Guide }
-import ../ink { Mark, nib_capacity }
+import ../ink { Dab, nib_capacity }
 import ../stroke { Stroke, hairline, nib_width }
 import ../vector { Vector }
 import ./brush { Brush, dark_gold, disc, gold, line, outline }
@@ -11,39 +11,39 @@ import ./brush { Brush, dark_gold, disc, gold, line, outline }
 // Gold is laid at a flatter angle than the writing, which keeps a crossbar light.
 const gilding_angle = 20.0
 
-// Paints the marks as they look at the time `now`.
-pub fn paint_writing(brush: Brush, guide: Guide, marks: [Mark], now: Int, in_view: Bounds) {
-  for at, mark in marks {
-    if not mark.is_smeared { continue }
-    skid = marks.get(at + 1) else mark
-    paint_smear(brush, mark, skid.stroke.travel(), shade_of(mark, now).color())
+// Paints the dabs as they look at the time `now`.
+pub fn paint_writing(brush: Brush, guide: Guide, dabs: [Dab], now: Int, in_view: Bounds) {
+  for at, dab in dabs {
+    if not dab.is_smeared { continue }
+    skid = dabs.get(at + 1) else dab
+    paint_smear(brush, dab, skid.stroke.travel(), shade_of(dab, now).color())
   }
 
-  // A page has thousands of marks, and it's quickest to fill them a few dozen at a time.
+  // A page has thousands of dabs, and it's quickest to fill them a few dozen at a time.
   near_view = in_view.grown(nib_width)
   var shade = Shade { wetness: 0, paleness: 0 }
   brush.begin_path()
-  for mark in marks {
-    if not near_view.has(mark.stroke.to) { continue }
-    if shade_of(mark, now) != shade or mark.stroke.step % 24 == 0 {
+  for dab in dabs {
+    if not near_view.has(dab.stroke.to) { continue }
+    if shade_of(dab, now) != shade or dab.stroke.step % 24 == 0 {
       fill_strokes(brush, shade.color())
-      shade = shade_of(mark, now)
+      shade = shade_of(dab, now)
     }
 
-    trace_stroke(brush, mark.stroke)
+    trace_stroke(brush, dab.stroke)
   }
 
   fill_strokes(brush, shade.color())
-  paint_accents(brush, guide, marks.size)
+  paint_accents(brush, guide, dabs.size)
 }
 
 // Each of these goes from 0 to 10.
 data Shade { wetness: Int, paleness: Int }
 
 // Ink is plainly blue for just as long as it would smear. It's paler as the nib empties.
-fn shade_of(mark: Mark, now: Int) -> Shade {
-  wetness = if mark.is_wet(now) { min(10, 6 + (mark.dries_at - now) / 200) } else { 0 }
-  Shade { wetness, paleness: max(0, 10 - mark.load * 16 / nib_capacity) }
+fn shade_of(dab: Dab, now: Int) -> Shade {
+  wetness = if dab.is_wet(now) { min(10, 6 + (dab.dries_at - now) / 200) } else { 0 }
+  Shade { wetness, paleness: max(0, 10 - dab.load * 16 / nib_capacity) }
 }
 
 fn Shade.color(self) -> Text {
@@ -96,9 +96,9 @@ fn paint_accents(brush: Brush, guide: Guide, written: Int) {
 }
 
 // A blot, with streaks and spatter in the direction of the skid.
-fn paint_smear(brush: Brush, mark: Mark, skid: Vector, color: Str) {
-  var chance = random.new(mark.stroke.step)
-  center = mark.stroke.to
+fn paint_smear(brush: Brush, dab: Dab, skid: Vector, color: Str) {
+  var chance = random.new(dab.stroke.step)
+  center = dab.stroke.to
   for _ in 0..16 {
     way = Vector.at_angle(skid.angle() + 65.0 * (0.5 - chance.float()))
     start = center + Vector.at_angle(360.0 * chance.float()) * 11.0
