@@ -44,9 +44,19 @@ pub const folios: List<Folio> = [
 
 pub fn Folio.next(self) -> Folio? { folios.get(try folios.find(self) + 1) }
 
-// A page of someone's own words has no numeral, and no record is kept of it.
-pub fn own_folio(take lines: List<Text>) -> Folio { Folio { ..folios[2], numeral: "", lines } }
-pub fn Folio.is_own(self) -> Bool { @numeral.is_empty() }
+// A page of someone's own words has no numeral, and no record is kept of it. Browsers have kept
+// pages under this, so it can't change.
+pub const own_numeral = ""
+
+// Own words have the ink, the pace and the gates of page III, which is middling in difficulty and
+// is the easiest with both kinds of gate.
+const middling_folio = folios[2]
+
+pub fn own_folio(take lines: List<Text>) -> Folio {
+  Folio { ..middling_folio, numeral: own_numeral, lines }
+}
+
+pub fn Folio.is_own(self) -> Bool { @numeral == own_numeral }
 
 // Own words are meant to be read, and an opening flourish looks like a c.
 pub fn Folio.guide(self) -> Guide {

@@ -3,7 +3,7 @@ import browser
 import icons { Icon }
 import ./commands
 import ./figures { seconds }
-import ./folios { Folio, folios }
+import ./folios { Folio, folios, own_numeral }
 import ./game { Admired }
 import ./keepsake
 import ./own_words { OwnWords }
@@ -26,7 +26,7 @@ pub view Contents() {
     </button>
     <ol class="folios">
       for folio in folios key folio.numeral { <FolioRow folio={folio}/> }
-      if shelf.pages.get("") is some(own) { <FolioRow folio={own.folio()}/> }
+      if shelf.pages.get(own_numeral) is some(own) { <FolioRow folio={own.folio()}/> }
     </ol>
     <div class="choices">
       <button on.click={@is_composing = true}>"Your own words"</button>

@@ -1,13 +1,12 @@
 // The finished pages that the browser keeps. Each is a file of its own, so tabs can't undo each
 // other's pages, and no page takes room from the records, which are kept as text.
 import storage
-import ./folios { folios }
+import ./folios { folios, own_numeral }
 import ./manuscript { Manuscript, read_manuscript }
 
 const prefix = "page/"
 
-// Own words have no numeral.
-const numerals: List<Text> = folios.map(folio => folio.numeral) + [""]
+const numerals: List<Text> = folios.map(folio => folio.numeral) + [own_numeral]
 
 // The pages that could be read, by numeral.
 pub var pages = Map<Text, Manuscript>()
