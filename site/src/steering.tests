@@ -30,3 +30,12 @@ test "a pointer that's right by the nib pulls it no further than it is away" {
     }
   }
 }
+
+test "a pointer on a line's last stretch hurries the nib, unless the nib is already there" {
+  end = page.lines[0].end
+  for (short, lead, pulls_like) in [(10, 4, 4), (9, 4, 14), (1, 4, 14), (5, 0, 0)] {
+    found = pull(page, end - short - lead, page.point_at(end - short)) else panic("it's in reach")
+    expect found.lead == lead
+    expect found.speed() == Pull { lead: pulls_like, miss: Vector {} }.speed()
+  }
+}
