@@ -80,13 +80,14 @@ pub fn aim() -> Vector? {
   game.course.guide.point_at(race.run.pen.at()) + arrows().unit() * arrow_reach
 }
 
-// The next frame's camera, which would go from `camera` to `eased` with no pointer on the page.
-pub fn slide_page(camera: Camera, eased: Camera) -> Camera {
+// The camera goes on from `camera` to `eased`, unless a pointer that's steering holds it back.
+pub fn next_camera(camera: Camera, eased: Camera) -> Camera {
+  edit grip = @pointers.grip() else return eased
   if game.desk is :racing(race) and arrows() == Vector {} {
-    return @pointers.slide_page(camera, eased, game.course, race.run)
+    return grip.slide_page(camera, eased, game.course, race.run)
   }
 
-  @pointers.let_slide(eased)
+  grip.let_slide(eased)
   eased
 }
 

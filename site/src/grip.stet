@@ -41,7 +41,8 @@ pub fn Grip.move_to(edit self, pixel: Vector, camera: Camera) {
   @travel += travel
 }
 
-// The next frame's camera, which would go from `camera` to `eased` with no pointer on the page.
+// Returns the camera, slid from `camera` toward `eased` as far as the pointer's travel allows, or
+// as far as it takes to keep the way ahead in view.
 pub fn Grip.slide_page(
   edit self,
   camera: Camera,

@@ -1,8 +1,6 @@
 // Which of the pointers that are on the sheet leads the nib.
 import ./camera { Camera }
-import ./course { Course }
 import ./grip { Grip }
-import ./run { Run }
 import ./vector { Vector }
 
 data Leader { id: Int, grip: Grip, is_finger: Bool }
@@ -24,6 +22,9 @@ pub fn pixel_of(event: PointerEvent) -> Vector { Vector { x: event.x, y: event.y
 
 // Where on the page the leader is pointing.
 pub fn Pointers.place(self) -> Vector? { @leader?.grip.place }
+
+// The leader's grip on the page, which the page slides by.
+pub fn Pointers.grip(self) -> edit Grip? { (try @leader).grip }
 
 // The first free touch leads, and keeps out any other pointer but a stylus that's put down.
 fn Pointers.may_lead(self, event: PointerEvent) -> Bool {
@@ -92,21 +93,3 @@ pub fn Pointers.lose(edit self, event: PointerEvent) {
 
 // No pointer leads until one of them moves.
 pub fn Pointers.give_way(edit self) { @leader = none }
-
-pub fn Pointers.slide_page(
-  edit self,
-  camera: Camera,
-  eased: Camera,
-  course: Course,
-  run: Run,
-) -> Camera {
-  if edit @leader is some(leader) {
-    leader.grip.slide_page(camera, eased, course, run)
-  } else {
-    eased
-  }
-}
-
-pub fn Pointers.let_slide(edit self, camera: Camera) {
-  if edit @leader is some(leader) { leader.grip.let_slide(camera) }
-}

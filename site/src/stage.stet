@@ -27,7 +27,7 @@ fn animate(canvas: HTMLCanvasElement) {
     time = min(now - last_frame, 100.0)
     last_frame = now
     play(time)
-    @camera = controls.slide_page(@camera, @camera.eased(wanted_camera(fit_pixels(canvas)), time))
+    @camera = controls.next_camera(@camera, @camera.eased(wanted_camera(fit_pixels(canvas)), time))
     still = still_at(now, canvas)
     if still is none or still != painted { paint(brush, now) }
     painted = still
