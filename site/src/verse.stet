@@ -55,43 +55,59 @@ fn plain_letters(typed: Str) -> Text {
   claim if succeeds { is_plain(result) }
   claim if succeeds { not has_digit(typed) }
 
-  var letters = "", half_flag = ""
+  var letters = ""
+  for char in without_flags(typed) { letters.add(plain_form(char)) }
+
+  letters
+}
+
+// Two of the letters 🇦 to 🇿 in a row show as a flag, which becomes a space as any picture does. One
+// that's left over shows as a letter in a box, and stays.
+fn without_flags(typed: Str) -> List<Char> {
+  claim if has_digit(typed) {
+    any char in result { is_any_digit(char) }
+  }
+
+  var chars = List<Char>()
   for char in typed.chars {
-    invariant has_digit(typed) == has_digit(_rest)
+    invariant if has_digit(typed) {
+      has_digit(_rest) or any kept in chars { is_any_digit(kept) }
+    }
 
-    if unicode.category(char) is :decimal_number | :other_number { fail Problem.number }
-
-    // One of these shows as a letter in a box, and two make a flag.
-    if char is not '🇦'..='🇿' {
-      letters.add(replace(edit half_flag, ""))
-      letters.add(plain_form(char))
-    } else if half_flag.is_empty() {
-      half_flag = plain_form(char)
+    if is_half_flag(char) and chars.last() is some(last) and is_half_flag(last) {
+      chars[chars.size - 1] = ' '
     } else {
-      half_flag = ""
-      letters.push(' ')
+      chars.push(char)
     }
   }
 
-  letters + half_flag
+  chars
+}
+
+fn is_half_flag(char: Char) -> Bool {
+  claim not (result and is_any_digit(char))
+
+  char is '🇦'..='🇿'
 }
 
 // Letters lose their case and their accents. Spaces, punctuation and symbols part words, except for
-// the marks that go inside one. A character may come apart as letters, as Ⅷ does, or have a number
-// in it, as ㎡ does.
+// the marks that go inside one.
 fn plain_form(typed: Char) -> Text {
-  claim if succeeds { is_plain(result) }
+  claim if succeeds { is_plain(result) and not is_any_digit(typed) }
+
+  if typed is 'a'..='z' | ' ' { return "{typed}" }
 
   // Some keyboards give ´ for an apostrophe, and it would come apart as a space and an accent.
   if typed == '´' { return "" }
+  parts = unicode.fold_full(unicode.nfkd("{unboxed(typed)}"))
+  if is_number(typed, parts) { fail Problem.number }
+
   var letters = ""
-  for char in unicode.fold_full(unicode.nfkd(unboxed(typed))).chars {
+  for char in parts.chars {
     match char {
       'a'..='z' => letters.push_char(char)
       '\'' | '‘' | '’' | '`' | '·' => {}
       _ if char.is_space() or unicode.is_punctuation_or_symbol(char) => letters.push(' ')
-      _ if unicode.category(char) is :decimal_number | :letter_number | :other_number =>
-        fail Problem.number
       // Unicode calls these letters, but they're lone accents and apostrophes.
       '\u{2b9}'..='\u{2ee}' => {}
       _ if unicode.is_letter(char) =>
@@ -103,18 +119,29 @@ fn plain_form(typed: Char) -> Text {
   letters
 }
 
-// Unicode takes the box or the circle off Ⓐ and 🄰, but calls these symbols.
-fn unboxed(char: Char) -> Text {
+// Whether a character is a number, or has one among the `parts` that it comes apart into, as ㎡
+// does. Ⅷ comes apart into letters, and doesn't count. 🔟 does, though Unicode calls it a symbol.
+fn is_number(char: Char, parts: Str) -> Bool {
+  if char == '🔟' or unicode.category(char) is :decimal_number | :other_number { return true }
+  for part in parts.chars {
+    if unicode.category(part) is :decimal_number | :letter_number | :other_number { return true }
+  }
+
+  false
+}
+
+// Takes the letter out of a dark circle or box, half a flag, 🆊 or 🆥, which Unicode won't take apart
+// as it does Ⓐ. Any other character is left as it is.
+fn unboxed(char: Char) -> Char {
   for first in ['🅐', '🅰', '🇦'] {
     place = Int(char) - Int(first)
-    if 0 <= place < 26 { return "{Char(u8(place) + 'a')}" }
+    if 0 <= place < 26 { return Char(u8(place) + 'a') }
   }
 
   match char {
-    '🆊' => "p"
-    '🆥' => "d"
-    '🔟' => "10"
-    else => "{char}"
+    '🆊' => 'p'
+    '🆥' => 'd'
+    else => char
   }
 }
 
