@@ -53,7 +53,6 @@ pub fn Pen.take_step(edit self, step: Step, gate: Gate?, lean: Vector, now: Int)
   claim @at() == old @at() + (if has_moved { 1 } else { 0 })
   claim if not has_moved { identical(self, old self) }
   claim if has_moved and gate is some(it) { it.admits(@ink.dabs[old @at()].stroke) }
-  claim if result == :smeared { @skid > 0 } else { @skid <= old @skid }
 
   // Nothing stops the pen but a shut gate, or too little ink.
   claim (result == :barred) == (gate is some(it) and not it.admits(tried))

@@ -87,9 +87,6 @@ pub fn Run.nib(self, course: Course) -> Vector { course.guide.point_at(@pen.at()
 pub fn Run.is_waiting(self) -> Bool { @phase is :lifted | :paused | :sent_back }
 
 pub fn Run.take_up_pen(edit self) {
-  claim identical(@pen.ink, old @pen.ink)
-  claim if old @phase is :dry(_) | :finished { identical(self, old self) }
-
   // A waiting pen can always be taken up, and that forgives nothing.
   claim if old @is_waiting() { @phase == :writing } else { @phase == old @phase }
   claim identical(self, Run { ..old self, phase: @phase })
@@ -98,12 +95,8 @@ pub fn Run.take_up_pen(edit self) {
 }
 
 pub fn Run.pause(edit self) {
-  claim identical(@pen.ink, old @pen.ink)
-
-  // A pause is no way out of being sent back, and doesn't reopen a finished page.
-  claim if old @phase is :dry(_) | :finished { identical(self, old self) }
-
-  // A writing pen can always be paused, and that changes nothing else.
+  // A writing pen can always be paused, and that changes nothing else. So a pause is no way out of
+  // being sent back, and doesn't reopen a finished page.
   claim if old @phase == :writing { @phase == :paused } else { @phase == old @phase }
   claim identical(self, Run { ..old self, phase: @phase })
 
